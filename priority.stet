@@ -1,0 +1,36 @@
+// The order in which a sketch prefers items, as in priority sampling (Duffield, Lund and Thorup,
+// 2007). An item's priority is its weight divided by a number in (0, 1] that looks random, but
+// depends only on its hash and the sketch's seed.
+
+import splitmix
+
+// A draw stands for the fraction draw / draw_count.
+const draw_count: i128 = 1 << 64
+
+pub type Weight = Int where it >= 0
+
+// The fraction is never worked out to compare two priorities, so no rounding can affect the order.
+// The item's draw is `noise` + 1.
+pub data Priority { hash: u64, weight: Weight, noise: u64 }
+
+pub fn Priority.of(hash: u64, weight: Weight, seed: u64) -> Priority {
+  Priority { hash, weight, noise: noise_for(hash, seed) }
+}
+
+// Scrambles a hash, since callers may pass row numbers or other ids that are far from uniform.
+// Changing this would stop saved sketches from merging correctly with new ones.
+pub fn noise_for(hash: u64, seed: u64) -> u64 {
+  splitmix.mix(splitmix.mix(hash +% splitmix.increment) ^ seed)
+}
+
+fn Priority.draw(self) -> i128 { i128(@noise) + 1 }
+
+// Ties go by hash, so that the order of arrival never decides between two items.
+pub fn is_below(a: Priority, b: Priority) -> Bool {
+  left = i128(a.weight) * b.draw()
+  right = i128(b.weight) * a.draw()
+  left < right or (left == right and a.hash < b.hash)
+}
+
+// The priority as a number, in the units of a weight.
+pub fn Priority.value(self) -> F64 { F64(@weight) * (F64(draw_count) / F64(@draw())) }
