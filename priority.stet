@@ -34,3 +34,8 @@ pub fn is_below(a: Priority, b: Priority) -> Bool {
 
 // The priority as a number, in the units of a weight.
 pub fn Priority.value(self) -> F64 { F64(@weight) * (F64(draw_count) / F64(@draw())) }
+
+// Whether an item of this weight would have at least this priority, whatever its draw.
+pub fn Priority.is_reached_by(self, weight: Weight) -> Bool {
+  i128(weight) * @draw() >= i128(@weight) * draw_count
+}

@@ -7,8 +7,11 @@
 pub module
 
 import ./priority { Priority, is_below }
+import ./totals { total_of }
 
 pub type Weight = priority.Weight
+pub type Total = totals.Total
+pub type Estimate = totals.Estimate
 pub type Capacity = Int where it >= 1
 
 // The hash alone says which item this is.
@@ -58,6 +61,20 @@ pub fn Sketch.add(edit self, hash: u64, weight: Weight, label: Label) {
 
   @held[hash] = Item { hash, weight, label }
   refresh_front(edit @queue, @held)
+}
+
+// The combined weight of all the distinct items.
+pub fn Sketch.total(self) -> Total { @total_where(_ => true) }
+
+// The combined weight of the distinct items whose labels match.
+pub fn Sketch.total_where(self, matches: fn(Label) -> Bool) -> Total {
+  cutoff = @cutoff()
+  var weights = List<Weight>()
+  for hash, item in @held {
+    if hash != cutoff?.hash and matches(item.label) { weights.push(item.weight) }
+  }
+
+  total_of(weights, cutoff)
 }
 
 // Returns the items that the sketch holds, in order of hash. There are at most capacity + 1.

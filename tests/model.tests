@@ -39,3 +39,21 @@ pub fn draw(item: Item<u8>, seed: u64) -> i128 { i128(noise_for(item.hash, seed)
 pub fn expected_items(stream: [Item<u8>], capacity: Int, seed: u64) -> List<Item<u8>> {
   ranked(stream, seed).first_items(capacity + 1).sorted_by(item => item.hash)
 }
+
+// Scales each kept item that has this label by its chance of being kept.
+pub fn expected_weight(stream: [Item<u8>], capacity: Int, seed: u64, label: u8) -> F64 {
+  items = ranked(stream, seed)
+  cutoff = if items.get(capacity) is some(item) {
+    F64(item.weight) / (F64(draw(item, seed)) / 2.0.powi(64))
+  } else {
+    0.0
+  }
+
+  var sum = 0.0
+  for item in items.first_items(capacity) {
+    chance = if F64(item.weight) >= cutoff { 1.0 } else { F64(item.weight) / cutoff }
+    if item.label == label { sum += F64(item.weight) / chance }
+  }
+
+  sum
+}

@@ -1,0 +1,64 @@
+import uniqueweight { Estimate, Sketch, Total }
+import ./model { Arrival, SmallCapacity, distinct_items, expected_weight, items_of, sketch_of }
+
+expect Sketch<Text>.new(1).total() == :exact(0)
+expect "{Total.exact(1500)}" == "exactly 1500"
+
+expect "{Total.estimated(Estimate { weight: 1499.6, standard_error: 20.2, sample_size: 9 })}"
+  == "about 1500 ± 20"
+
+test "totals are exact up to the capacity, and estimated after it" {
+  var sketch = Sketch<Text>.new(2)
+  sketch.add(1, 100, "mail")
+  sketch.add(2, 20, "code")
+  sketch.add(2, 50, "code")
+  expect sketch.total() == :exact(150)
+  expect sketch.total_where(label => label == "code") == :exact(50)
+
+  sketch.add(3, 70, "code")
+  expect sketch.total() is :estimated(estimate) and estimate.sample_size == 2
+}
+
+test "the greatest weights don't overflow" {
+  var sketch = Sketch<u8>.new(3)
+  for hash in 0..3 { sketch.add(u64(hash), Int.max_value(), 0) }
+  expect sketch.total() == :exact(3 * i128(Int.max_value()))
+
+  for hash in 3..1000 { sketch.add(u64(hash), Int.max_value(), 0) }
+  expect sketch.total() is :estimated(estimate) and estimate.standard_error.is_finite()
+}
+
+test "a condition that matches nothing in the sample isn't certain to be 0" {
+  var sketch = Sketch<Text>.new(10)
+  for hash in 0..1000 { sketch.add(u64(hash), 100, "common") }
+  sketch.add(1000, 100, "rare")
+  expect sketch.total_where(label => label == "rare") is :estimated(estimate)
+    and estimate.weight == 0.0
+    and estimate.sample_size == 0
+    and estimate.standard_error > 100.0
+}
+
+test "an item that outweighs the rest counts at its own weight" (seed: u64) {
+  var sketch = Sketch<Text>.new(50, seed)
+  for hash in 0..200 { sketch.add(u64(hash), 10, "small") }
+  sketch.add(200, 1_000_000, "huge")
+  expect sketch.total_where(label => label == "huge").value() == 1_000_000.0
+}
+
+test "totals agree with the model" (arrivals: List<Arrival>, capacity: SmallCapacity, seed: u64) {
+  stream = items_of(arrivals)
+  distinct = distinct_items(stream)
+  sketch = sketch_of(stream, capacity, seed)
+  for wanted in [u8(0), 1, 2] {
+    total = sketch.total_where(label => label == wanted)
+    if distinct.size <= capacity {
+      expect total
+        == :exact(distinct.filter(item => item.label == wanted).sum(item => i128(item.weight)))
+    } else {
+      expected = expected_weight(stream, capacity, seed, wanted)
+      expect total is :estimated(estimate)
+        and (estimate.weight - expected).abs() <= expected * 1e-12
+        and estimate.standard_error > 0.0
+    }
+  }
+}
