@@ -17,6 +17,19 @@ pub type Capacity = Int where it >= 1
 // The hash alone says which item this is.
 pub data Item<Label> { hash: u64, weight: Weight, label: Label }
 
+// Why a sketch couldn't be merged in. With another seed its sample was picked by other priorities,
+// and with less capacity it may have dropped items that the combined sketch needs.
+pub type MergeError = different_seed | smaller_capacity
+
+pub MergeError is Shown {
+  fn text(self) -> Text {
+    match self {
+      :different_seed => "can't merge sketches that have different seeds"
+      :smaller_capacity => "can't merge a sketch into one that has a greater capacity"
+    }
+  }
+}
+
 // `queue` has one entry for each item in `held`, with the lowest priority first. When an item gets
 // heavier its entry is left as it was, and is only brought up to date when it reaches the front.
 pub type Sketch<Label: Key + Ordered + Copy + Owned> {
@@ -61,6 +74,15 @@ pub fn Sketch.add(edit self, hash: u64, weight: Weight, label: Label) {
 
   @held[hash] = Item { hash, weight, label }
   refresh_front(edit @queue, @held)
+}
+
+// Makes this the sketch of both streams. It keeps its own capacity, so merging into a new, smaller
+// sketch is a way to shrink one. A failure changes nothing.
+pub fn Sketch.merge(edit self, other: Sketch<Label>) fails MergeError {
+  if other.seed != @seed { fail :different_seed }
+  if other.capacity < @capacity { fail :smaller_capacity }
+
+  for _, item in other.held { @add(item.hash, item.weight, item.label) }
 }
 
 // The combined weight of all the distinct items.
