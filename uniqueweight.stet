@@ -99,6 +99,24 @@ pub fn Sketch.total_where(self, matches: fn(Label) -> Bool) -> Total {
   total_of(weights, cutoff)
 }
 
+// A total for each group of labels, in ascending order of group. Unless the sketch is exact, a
+// light group may be missing, since none of its items were kept.
+pub fn Sketch.totals_by<Label, Group: Key + Ordered + Copy + Owned>(
+  self,
+  group_of: fn(Label) -> Group,
+) -> Map<Group, Total> {
+  cutoff = @cutoff()
+  var weights = Map<Group, List<Weight>>()
+  for hash, item in @held {
+    if hash != cutoff?.hash {
+      weights.get_or_insert(group_of(item.label), []).push(item.weight)
+    }
+  }
+
+  // Sorting keeps the order of arrival from showing in the result.
+  Map.of(weights.keys().sorted(), group => (group, total_of(weights[group], cutoff)))
+}
+
 // Returns the items that the sketch holds, in order of hash. There are at most capacity + 1.
 pub fn Sketch.items(self) -> List<Item<Label>> {
   var items = @held.values()

@@ -62,3 +62,31 @@ test "totals agree with the model" (arrivals: List<Arrival>, capacity: SmallCapa
     }
   }
 }
+
+data Source { host: Text, folder: Text }
+Source is Ordered
+
+test "a record as a label can be broken down by any of its fields" {
+  var sketch = Sketch<Source>.new(10)
+  sketch.add(1, 100, Source { host: "oak", folder: "mail" })
+  sketch.add(2, 20, Source { host: "elm", folder: "mail" })
+  sketch.add(3, 3, Source { host: "oak", folder: "code" })
+  expect "{sketch.totals_by(source => source.host).into_list()}"
+    == `[("elm", exactly 20), ("oak", exactly 103)]`
+
+  expect sketch.totals_by(source => source.folder).values() == [:exact(3), :exact(120)]
+}
+
+test "a breakdown has each sampled group in order, with that group's total" (
+  arrivals: List<Arrival>,
+  capacity: SmallCapacity,
+  seed: u64,
+) {
+  sketch = sketch_of(items_of(arrivals), capacity, seed)
+  groups = sketch.totals_by(label => label % 2)
+  expect groups.keys().is_sorted()
+  for group in [u8(0), 1] {
+    total = sketch.total_where(label => label % 2 == group)
+    expect groups.get(group) == if total.value() > 0.0 { some(total) } else { none }
+  }
+}
