@@ -6,6 +6,8 @@
 
 pub module
 
+import bytes { Bytes }
+import json { Json }
 import ./priority { Priority, is_below }
 import ./totals { total_of }
 
@@ -43,6 +45,29 @@ pub type Sketch<Label: Key + Ordered + Copy + Owned> {
 pub Sketch<Label> is Equal {
   fn equals(self, other: Sketch<Label>) -> Bool {
     @capacity == other.capacity and @seed == other.seed and @held == other.held
+  }
+}
+
+// What a format such as JSON writes for a sketch. Equal sketches are written alike.
+pub data SavedSketch<Label> { capacity: Capacity, seed: u64, items: List<Item<Label>> }
+
+pub SavedSketch<Label: Json> is Json
+pub SavedSketch<Label: Bytes<For>> is Bytes
+
+pub Sketch<Label> is StandIn {
+  rejection = "must have at most capacity + 1 items, each with its own hash and a weight above 0"
+
+  fn stand_in(self) -> SavedSketch<Label> {
+    SavedSketch { capacity: @capacity, seed: @seed, items: @items() }
+  }
+
+  fn from_stand_in(take saved: SavedSketch<Label>) -> Sketch<Label>? {
+    var sketch = Sketch<Label>.new(saved.capacity, saved.seed)
+    for item in saved.items { sketch.add(item.hash, item.weight, item.label) }
+
+    // No sketch writes an item that wouldn't be held. Skipping one could make an estimate look
+    // exact.
+    if sketch.held.size == saved.items.size { sketch } else { none }
   }
 }
 
