@@ -1,0 +1,60 @@
+// Times long streams, and fails if an estimate is far from the known total.
+// An argument changes the number of arrivals in each stream.
+
+import splitmix
+import uniqueweight { Sketch }
+
+// In a rising stream each item is heavier than the one before. A repeated stream and a growing one
+// cycle through twice as many items as fit, and in a growing one they're heavier each time.
+type Stream = distinct | repeated | rising | growing
+
+data Usage {}
+data FarOff { stream: Stream, capacity: Int }
+
+Usage is Shown {
+  fn text(self) -> LogLine { "give the number of arrivals, which has to be at least 1" }
+}
+
+fn block_size(hash: Int) -> Int { 1 + Int(splitmix.mix(u64(hash)) % 65_536) }
+
+// Returns the hash and the weight of one arrival. A stream's last arrivals have each of its items
+// once, at its greatest weight.
+fn arrival(stream: Stream, at: Int, item_count: Int) -> (u64, Int) {
+  hash = at % item_count
+  (u64(hash), if stream is :distinct | :repeated { block_size(hash) } else { at + 1 })
+}
+
+fn run(stream: Stream, capacity: Int, arrivals: Int) {
+  item_count = if stream is :distinct | :rising { arrivals } else { min(arrivals, 2 * capacity) }
+  label: Text = "photos"
+  var sketch = Sketch<Text>.new(capacity), truth = 0.0
+  start = Clock.monotonic()
+  for at in 0..arrivals {
+    (hash, weight) = arrival(stream, at, item_count)
+    sketch.add(hash, weight, label)
+    if at >= arrivals - item_count { truth += F64(weight) }
+  }
+
+  nanoseconds = (Clock.monotonic() - start).float_seconds() * 1e9 / F64(arrivals)
+  error = sketch.total().value() / truth - 1.0
+  Console.print(
+    "{stream}, capacity {capacity}: {nanoseconds.to_fixed(1)} ns an arrival, "
+      + "off by {(error * 100.0).to_fixed(2)}%"
+  )
+
+  if error.abs() > 4.0 / F64(capacity).sqrt() { fail FarOff { stream, capacity } }
+}
+
+fn main() {
+  arrivals = match Env.args() {
+    [] => 5_000_000
+    [argument] => argument.to_int() else fail Usage {}
+    else => fail Usage {}
+  }
+
+  if arrivals < 1 { fail Usage {} }
+
+  for capacity in [1000, 100_000] {
+    for stream in Stream.all { run(stream, capacity, arrivals) }
+  }
+}
