@@ -39,3 +39,19 @@ pub fn Priority.value(self) -> F64 { F64(@weight) * (F64(draw_count) / F64(@draw
 pub fn Priority.is_reached_by(self, weight: Weight) -> Bool {
   i128(weight) * @draw() >= i128(@weight) * draw_count
 }
+
+// With these laws, the priorities of different items are in one strict order.
+
+pub proof fn is_transitive(a: Priority, b: Priority, c: Priority) {
+  claim if is_below(a, c) { is_below(a, b) or is_below(b, c) }
+}
+
+pub proof fn is_asymmetric(a: Priority, b: Priority) {
+  claim not (is_below(a, b) and is_below(b, a))
+  claim a.hash == b.hash or is_below(a, b) or is_below(b, a)
+}
+
+pub proof fn rises_with_weight(a: Priority, b: Priority) {
+  require a.hash == b.hash, a.noise == b.noise
+  claim is_below(a, b) == (a.weight < b.weight)
+}

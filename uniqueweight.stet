@@ -6,9 +6,11 @@
 
 pub module
 
+part proofs/sketch
+
 import bytes { Bytes }
 import json { Json }
-import ./priority { Priority, is_below }
+import ./priority { Priority, is_below, noise_for }
 import ./totals { total_of }
 
 pub type Weight = priority.Weight
@@ -40,6 +42,10 @@ pub type Sketch<Label: Key + Ordered + Copy + Owned> {
   held: Map<u64, Item<Label>>,
   queue: Heap<Priority>,
 }
+  claim @held.size <= @capacity + 1
+  claim every hash, item in @held { item.hash == hash and item.weight > 0 }
+  claim is_queue_of(@queue.items(), @held, @seed)
+  claim is_front_current(@queue.items(), @held)
 
 // Two sketches are equal if they have the same settings and items, however those arrived.
 pub Sketch<Label> is Equal {
@@ -98,7 +104,8 @@ pub fn Sketch.add(edit self, hash: u64, weight: Weight, label: Label) {
   }
 
   @held[hash] = Item { hash, weight, label }
-  refresh_front(edit @queue, @held)
+  proof queue_follows_items(old @queue.items(), @queue.items(), old @held, @held, arriving, @seed)
+  refresh_front(edit @queue, @held, @seed)
 }
 
 // Makes this the sketch of both streams. It keeps its own capacity, so merging into a new, smaller
@@ -161,8 +168,33 @@ fn supersedes<Label: Ordered>(weight: Weight, label: Label, item: Item<Label>) -
 
 // Brings entries up to date until the first one is. The others can only understate their items'
 // priorities, so that one is then the lowest of all.
-fn refresh_front<Label>(edit queue: Heap<Priority>, held: Map<u64, Item<Label>>) {
+fn refresh_front<Label>(edit queue: Heap<Priority>, held: Map<u64, Item<Label>>, seed: u64) {
+  proved require is_queue_of(queue.items(), held, seed)
+  claim is_queue_of(queue.items(), held, seed) and is_front_current(queue.items(), held)
+
   while queue.peek() is some(front) and front.weight < held[front.hash].weight {
+    invariant is_queue_of(queue.items(), held, seed)
+
     queue.replace_first(Priority { ..front, weight: held[front.hash].weight }, is_below)
   }
+}
+
+// The claims are written in terms of these definitions.
+
+spec fn is_queue_of<Label>(queue: [Priority], held: Map<u64, Item<Label>>, seed: u64) -> Bool {
+  queue.size == held.size
+    and is_heap(queue, is_below)
+    and queue.all_distinct(entry => entry.hash)
+    and (every hash, _ in held {
+      any entry in queue { entry.hash == hash }
+    })
+    and every entry in queue {
+      held.has(entry.hash)
+        and entry.weight <= held[entry.hash].weight
+        and entry.noise == noise_for(entry.hash, seed)
+    }
+}
+
+spec fn is_front_current<Label>(queue: [Priority], held: Map<u64, Item<Label>>) -> Bool {
+  queue.size == 0 or held.get(queue[0].hash)?.weight == queue[0].weight
 }
