@@ -80,6 +80,8 @@ pub Sketch<Label> is StandIn {
 // Memory is only used as items arrive. A different seed picks a different sample of the same
 // stream.
 pub fn Sketch.new(capacity: Capacity, seed: u64 = 0) -> Sketch<Label> {
+  claim result.capacity == capacity and result.seed == seed and result.is_sketch_of([])
+
   Sketch { capacity, seed, held: Map(), queue: Heap() }
 }
 
@@ -89,6 +91,18 @@ pub fn Sketch.is_exact(self) -> Bool { @held.size <= @capacity }
 // Records one arrival of an item. The item has the label of its heaviest arrival, and of several
 // that weigh the same, the label that sorts first. An arrival that weighs nothing is ignored.
 pub fn Sketch.add(edit self, hash: u64, weight: Weight, label: Label) {
+  spec arrival = Item { hash, weight, label }
+
+  claim @capacity == old @capacity and @seed == old @seed
+  claim if (old self).accounts_for(arrival) { identical(self, old self) }
+  claim @accounts_for(arrival)
+  claim every earlier: Item<Label> {
+    if (old self).accounts_for(earlier) { @accounts_for(earlier) }
+  }
+
+  claim every _, item in @held { item == arrival or (old self).holds(item) }
+
+  proof front_is_lowest(self)
   if weight == 0 { return }
 
   // Nearly all of a long stream stops here, without a lookup.
@@ -106,6 +120,7 @@ pub fn Sketch.add(edit self, hash: u64, weight: Weight, label: Label) {
   @held[hash] = Item { hash, weight, label }
   proof queue_follows_items(old @queue.items(), @queue.items(), old @held, @held, arriving, @seed)
   refresh_front(edit @queue, @held, @seed)
+  proof change_accounts_for_all(old self, self, arrival)
 }
 
 // Makes this the sketch of both streams. It keeps its own capacity, so merging into a new, smaller
@@ -180,6 +195,34 @@ fn refresh_front<Label>(edit queue: Heap<Priority>, held: Map<u64, Item<Label>>,
 }
 
 // The claims are written in terms of these definitions.
+
+// The sketch holds only arrivals from this stream, and has missed none that it should hold.
+pub spec fn Sketch.is_sketch_of(self, stream: [Item<Label>]) -> Bool {
+  (every _, item in @held { stream.has(item) })
+    and every arrival in stream { @accounts_for(arrival) }
+}
+
+// The sketch has no use for this arrival. It weighs nothing, or its item is held at least as heavy,
+// or the sketch is full of items of higher priority.
+pub spec fn Sketch.accounts_for(self, arrival: Item<Label>) -> Bool {
+  arrival.weight == 0
+    or (@held.get(arrival.hash) is some(item) and is_repeat_of(arrival, item))
+    or (@held.size > @capacity and every _, item in @held { ranks_below(arrival, item, @seed) })
+}
+
+pub spec fn Sketch.holds(self, item: Item<Label>) -> Bool { @held.get(item.hash) == item }
+
+// The same item, either lighter, or as heavy and with a label that doesn't sort earlier.
+pub spec fn is_repeat_of<Label: Ordered>(arrival: Item<Label>, item: Item<Label>) -> Bool {
+  arrival.hash == item.hash
+    and arrival.weight <= item.weight
+    and (arrival.weight < item.weight or item.label <= arrival.label)
+}
+
+spec fn ranks_below<Label>(a: Item<Label>, b: Item<Label>, seed: u64) -> Bool {
+  opaque
+  is_below(Priority.of(a.hash, a.weight, seed), Priority.of(b.hash, b.weight, seed))
+}
 
 spec fn is_queue_of<Label>(queue: [Priority], held: Map<u64, Item<Label>>, seed: u64) -> Bool {
   queue.size == held.size

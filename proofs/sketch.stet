@@ -46,3 +46,109 @@ proof fn queue_follows_items<Label>(
     }
   }
 }
+
+proof fn ranks_are_ordered<Label>(a: Item<Label>, b: Item<Label>, c: Item<Label>, seed: u64) {
+  about ranks_below(a, b, seed), ranks_below(b, c, seed)
+  claim if ranks_below(a, b, seed) and ranks_below(b, c, seed) { ranks_below(a, c, seed) }
+
+  unfold ranks_below(a, b, seed)
+  unfold ranks_below(b, c, seed)
+  unfold ranks_below(a, c, seed)
+  priority.is_transitive(
+    Priority.of(a.hash, a.weight, seed),
+    Priority.of(c.hash, c.weight, seed),
+    Priority.of(b.hash, b.weight, seed),
+  )
+  priority.is_asymmetric(Priority.of(b.hash, b.weight, seed), Priority.of(c.hash, c.weight, seed))
+}
+
+proof fn ranks_compare<Label>(a: Item<Label>, b: Item<Label>, seed: u64) {
+  about ranks_below(a, b, seed)
+  claim ranks_below(a, b, seed)
+    == if a.hash == b.hash { a.weight < b.weight } else { not ranks_below(b, a, seed) }
+
+  unfold ranks_below(a, b, seed)
+  unfold ranks_below(b, a, seed)
+}
+
+// A rank depends on the hash and the weight, and not on the label.
+proof fn repeat_ranks_no_higher<Label: Ordered>(
+  repeat: Item<Label>,
+  item: Item<Label>,
+  other: Item<Label>,
+  seed: u64,
+) {
+  about is_repeat_of(repeat, item), ranks_below(item, other, seed)
+  claim if is_repeat_of(repeat, item) and ranks_below(item, other, seed) {
+    ranks_below(repeat, other, seed)
+  }
+
+  ranks_compare(repeat, item, seed)
+  ranks_are_ordered(repeat, item, other, seed)
+  unfold ranks_below(item, other, seed)
+  unfold ranks_below(repeat, other, seed)
+}
+
+proof fn front_is_lowest<Label: Key + Ordered + Copy + Owned>(sketch: Sketch<Label>) {
+  spec queue = sketch.queue.items()
+  claim if queue.size > 0 {
+    sketch.held.has(queue[0].hash)
+      and queue[0] == Priority.of(queue[0].hash, sketch.held[queue[0].hash].weight, sketch.seed)
+      and every _, item in sketch.held {
+        not ranks_below(item, sketch.held[queue[0].hash], sketch.seed)
+      }
+  }
+
+  if queue.size > 0 {
+    heap_root_is_minimum(queue, is_below)
+    lowest = sketch.held[queue[0].hash]
+    prove every entry in queue {
+      not ranks_below(sketch.held[entry.hash], lowest, sketch.seed)
+    } by {
+      current = Priority.of(entry.hash, sketch.held[entry.hash].weight, sketch.seed)
+      unfold ranks_below(sketch.held[entry.hash], lowest, sketch.seed)
+      priority.rises_with_weight(current, entry)
+      priority.is_transitive(current, entry, queue[0])
+    }
+  }
+}
+
+// An arrival that's taken in leaves nothing unaccounted for, even if it pushes the lowest item out.
+proof fn change_accounts_for_all<Label: Key + Ordered + Copy + Owned>(
+  before: Sketch<Label>,
+  after: Sketch<Label>,
+  arrival: Item<Label>,
+) {
+  spec is_full = before.held.size > before.capacity
+  spec lowest = before.held[before.queue.items()[0].hash]
+  spec is_swap = is_full and not before.held.has(arrival.hash)
+
+  require after.capacity == before.capacity, after.seed == before.seed, after.holds(arrival)
+  require after.held.size >= before.held.size
+  require if before.held.get(arrival.hash) is some(item) { is_repeat_of(item, arrival) }
+  require if is_full { not ranks_below(arrival, lowest, before.seed) }
+  require every hash: u64 {
+    hash == arrival.hash
+      or if is_swap and hash == lowest.hash {
+        not after.held.has(hash)
+      } else {
+        identical(after.held.get(hash), before.held.get(hash))
+      }
+  }
+
+  claim every earlier: Item<Label> {
+    if before.accounts_for(earlier) { after.accounts_for(earlier) }
+  }
+
+  front_is_lowest(before)
+  if is_full {
+    prove every _, item in after.held { not ranks_below(item, lowest, before.seed) }
+    prove if is_swap {
+      every _, item in after.held { ranks_below(lowest, item, before.seed) }
+    }
+
+    prove every earlier: Item<Label> {
+      if ranks_below(earlier, lowest, before.seed) { after.accounts_for(earlier) }
+    }
+  }
+}
