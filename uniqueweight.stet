@@ -126,10 +126,35 @@ pub fn Sketch.add(edit self, hash: u64, weight: Weight, label: Label) {
 // Makes this the sketch of both streams. It keeps its own capacity, so merging into a new, smaller
 // sketch is a way to shrink one. A failure changes nothing.
 pub fn Sketch.merge(edit self, other: Sketch<Label>) fails MergeError {
+  claim fails == (other.seed != old @seed or other.capacity < old @capacity)
+  claim if fails { identical(self, old self) }
+  claim @capacity == old @capacity and @seed == old @seed
+  claim every _, item in @held { (old self).holds(item) or other.holds(item) }
+  claim if succeeds {
+    every arrival: Item<Label> {
+      if (old self).accounts_for(arrival) or other.accounts_for(arrival) { @accounts_for(arrival) }
+    }
+  }
+
   if other.seed != @seed { fail :different_seed }
   if other.capacity < @capacity { fail :smaller_capacity }
 
-  for _, item in other.held { @add(item.hash, item.weight, item.label) }
+  for _, item in other.held {
+    invariant @capacity == old @capacity and @seed == old @seed
+    invariant every _, each in @held { (old self).holds(each) or other.holds(each) }
+    invariant every hash, each in other.held { _rest.has(hash) or @accounts_for(each) }
+    invariant every each: Item<Label> {
+      if (old self).accounts_for(each) { @accounts_for(each) }
+    }
+
+    @add(item.hash, item.weight, item.label)
+  }
+
+  prove every arrival: Item<Label> {
+    if other.accounts_for(arrival) { @accounts_for(arrival) }
+  } by {
+    held_items_stand_for_all(self, other, arrival)
+  }
 }
 
 // The combined weight of all the distinct items.

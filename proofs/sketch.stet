@@ -152,3 +152,73 @@ proof fn change_accounts_for_all<Label: Key + Ordered + Copy + Owned>(
     }
   }
 }
+
+proof fn has_more_keys<Value>(small: Map<u64, Value>, large: Map<u64, Value>) {
+  require every hash, _ in small { large.has(hash) }
+  claim small.size <= large.size
+  claim if small.size == large.size {
+    every hash, _ in large { small.has(hash) }
+  }
+
+  pigeonhole(small.keys(), hash => hash, large.keys())
+}
+
+// A sketch that has taken in another's items has no use for those that the other one dropped.
+proof fn held_items_stand_for_all<Label: Key + Ordered + Copy + Owned>(
+  sketch: Sketch<Label>,
+  other: Sketch<Label>,
+  arrival: Item<Label>,
+) {
+  require sketch.seed == other.seed, sketch.capacity <= other.capacity
+  require every _, item in other.held { sketch.accounts_for(item) }
+  claim if other.accounts_for(arrival) { sketch.accounts_for(arrival) }
+
+  if other.held.size > other.capacity
+      and every _, item in other.held { ranks_below(arrival, item, sketch.seed) } {
+    if every hash, item in other.held {
+      sketch.held.has(hash) and is_repeat_of(item, sketch.held[hash])
+    } {
+      has_more_keys(other.held, sketch.held)
+      prove every hash, item in sketch.held { ranks_below(arrival, item, sketch.seed) } by {
+        ranks_compare(arrival, item, sketch.seed)
+        repeat_ranks_no_higher(other.held[hash], item, arrival, sketch.seed)
+      }
+    }
+  }
+}
+
+proof fn holds_what_other_holds<Label: Key + Ordered + Copy + Owned>(
+  a: Sketch<Label>,
+  b: Sketch<Label>,
+  item: Item<Label>,
+) {
+  require a.seed == b.seed, a.capacity == b.capacity, a.holds(item)
+  require b.accounts_for(item), every _, each in b.held { a.accounts_for(each) }
+  claim b.holds(item)
+
+  if b.held.get(item.hash) is some(rival) {
+    ranks_compare(item, rival, a.seed)
+    prove a.accounts_for(rival)
+  } else {
+    prove every hash, each in b.held { a.held.has(hash) } by { ranks_compare(item, each, a.seed) }
+    has_more_keys(b.held, a.held)
+  }
+}
+
+// A stream has only one sketch for each capacity and seed.
+pub proof fn sketch_is_unique<Label: Key + Ordered + Copy + Owned>(
+  a: Sketch<Label>,
+  b: Sketch<Label>,
+  stream: [Item<Label>],
+) {
+  require a.seed == b.seed, a.capacity == b.capacity, a.is_sketch_of(stream), b.is_sketch_of(stream)
+  claim a == b
+
+  prove every _, item in a.held { b.accounts_for(item) }
+  prove every _, item in b.held { a.accounts_for(item) }
+  prove every _, item in a.held { b.holds(item) } by { holds_what_other_holds(a, b, item) }
+  prove every _, item in b.held { a.holds(item) } by { holds_what_other_holds(b, a, item) }
+
+  has_more_keys(a.held, b.held)
+  has_more_keys(b.held, a.held)
+}

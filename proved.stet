@@ -1,0 +1,65 @@
+// The package's rules, as claims on functions that make the real calls. This file is only here for
+// its proofs, and the package's users can't import it.
+
+import ./uniqueweight { Capacity, Item, Sketch, is_repeat_of, sketch_is_unique }
+
+pub type Arrival = Item<Text>
+
+pub fn sketch_of(stream: [Arrival], capacity: Capacity, seed: u64) -> Sketch<Text> {
+  claim result.capacity == capacity and result.seed == seed and result.is_sketch_of(stream)
+
+  var sketch = Sketch<Text>.new(capacity, seed)
+  for at, arrival in stream {
+    invariant sketch.capacity == capacity and sketch.seed == seed
+    invariant sketch.is_sketch_of(stream[..at])
+
+    sketch.add(arrival.hash, arrival.weight, arrival.label)
+  }
+
+  sketch
+}
+
+// A repeat changes nothing, even if its item has been dropped since.
+pub fn add_repeat(edit sketch: Sketch<Text>, stream: [Arrival], earlier: Arrival, repeat: Arrival) {
+  proved require sketch.is_sketch_of(stream)
+    and stream.has(earlier)
+    and is_repeat_of(repeat, earlier)
+  claim identical(sketch, old sketch)
+
+  sketch.add(repeat.hash, repeat.weight, repeat.label)
+}
+
+// A merged sketch meets the same condition that its inputs did, so this covers any tree of merges.
+pub fn merge_streams(
+  edit sketch: Sketch<Text>,
+  first: [Arrival],
+  other: Sketch<Text>,
+  second: [Arrival],
+) {
+  proved require sketch.is_sketch_of(first) and other.is_sketch_of(second)
+  proved require sketch.seed == other.seed and sketch.capacity <= other.capacity
+  claim succeeds and sketch.is_sketch_of(first + second)
+
+  sketch.merge(other)
+}
+
+// Merging gives exactly the sketch of one stream that has both streams' arrivals, in any order.
+pub fn merge_matches_combined(
+  first: [Arrival],
+  second: [Arrival],
+  combined: [Arrival],
+  capacity: Capacity,
+  seed: u64,
+) -> Bool {
+  proved require every arrival: Arrival {
+    combined.has(arrival) == (first.has(arrival) or second.has(arrival))
+  }
+
+  claim succeeds and result
+
+  var merged = sketch_of(first, capacity, seed)
+  merge_streams(edit merged, first, sketch_of(second, capacity, seed), second)
+  direct = sketch_of(combined, capacity, seed)
+  proof sketch_is_unique(merged, direct, combined)
+  merged == direct
+}
