@@ -12,3 +12,8 @@ We decided that the hash alone identifies an item, that it has the label of its 
 4. While every distinct item fits, totals are exact and say so. No other total is called exact.
 5. Estimates are right on average, overall and for any condition on labels.
 6. A sketch holds a fixed number of items, however long its stream is.
+
+## Other rules
+- An arrival that weighs 0 is ignored, and doesn't count toward the capacity.
+- A standard error allows for one item that the sample missed, so it's never 0, even when nothing matches.
+- Saved sketches are written alike if they're equal. An item's priority has to stay the same in later releases, or they would no longer merge correctly.

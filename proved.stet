@@ -1,7 +1,10 @@
 // The package's rules, as claims on functions that make the real calls. This file is only here for
 // its proofs, and the package's users can't import it.
 
-import ./uniqueweight { Capacity, Item, Sketch, is_repeat_of, sketch_is_unique }
+import ./uniqueweight {
+  Capacity, Item, Sketch, Total, exact_when_items_fit, is_distinct_items_of, is_repeat_of,
+  sketch_is_unique, weight_where,
+}
 
 pub type Arrival = Item<Text>
 
@@ -62,4 +65,26 @@ pub fn merge_matches_combined(
   direct = sketch_of(combined, capacity, seed)
   proof sketch_is_unique(merged, direct, combined)
   merged == direct
+}
+
+// Totals are called exact just when the distinct items fit, and then each counts once. Any
+// condition on the labels that occur can be written as a set of them.
+pub fn totals_of(
+  sketch: Sketch<Text>,
+  stream: [Arrival],
+  items: [Arrival],
+  labels: Set<Text>,
+) -> (Total, Total) {
+  proved require sketch.is_sketch_of(stream) and is_distinct_items_of(items, stream)
+  claim if items.size <= sketch.capacity {
+    result.0 is :exact(all)
+      and all == items.sum(item => item.weight)
+      and result.1 is :exact(part)
+      and part == weight_where(items, label => labels.has(label))
+  } else {
+    result.0 is :estimated(_) and result.1 is :estimated(_)
+  }
+
+  proof exact_when_items_fit(sketch, stream, items)
+  (sketch.total(), sketch.total_where(label => labels.has(label)))
 }

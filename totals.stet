@@ -58,6 +58,9 @@ fn estimate(weights: [Weight], cutoff: Priority) -> Estimate {
 
 // Adds up the weights of kept items. With no cutoff, nothing was left out.
 pub fn total_of(weights: [Weight], cutoff: Priority?) -> Total {
+  claim (result is :exact(_)) == (cutoff is none)
+  claim if result is :exact(total) { total == weights.sum() }
+
   if cutoff is some(priority) { return :estimated(estimate(weights, priority)) }
 
   var sum: i128 = 0

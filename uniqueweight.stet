@@ -6,6 +6,8 @@
 
 pub module
 
+must only panic explicitly
+
 part proofs/sketch
 
 import bytes { Bytes }
@@ -158,14 +160,25 @@ pub fn Sketch.merge(edit self, other: Sketch<Label>) fails MergeError {
 }
 
 // The combined weight of all the distinct items.
-pub fn Sketch.total(self) -> Total { @total_where(_ => true) }
+pub fn Sketch.total(self) -> Total {
+  claim (result is :exact(_)) == @is_exact()
+  claim if result is :exact(total) { total == weight_where(@held.values(), _ => true) }
+
+  @total_where(_ => true)
+}
 
 // The combined weight of the distinct items whose labels match.
 pub fn Sketch.total_where(self, matches: fn(Label) -> Bool) -> Total {
+  claim (result is :exact(_)) == @is_exact()
+  claim if result is :exact(total) { total == weight_where(@held.values(), matches) }
+
   cutoff = @cutoff()
   var weights = List<Weight>()
-  for hash, item in @held {
-    if hash != cutoff?.hash and matches(item.label) { weights.push(item.weight) }
+  for at in 0..@held.size {
+    invariant if cutoff is none { weights.sum() == weight_where(@held.values()[..at], matches) }
+
+    item = @held.value_at(at)
+    if item.hash != cutoff?.hash and matches(item.label) { weights.push(item.weight) }
   }
 
   total_of(weights, cutoff)
@@ -211,9 +224,11 @@ fn supersedes<Label: Ordered>(weight: Weight, label: Label, item: Item<Label>) -
 fn refresh_front<Label>(edit queue: Heap<Priority>, held: Map<u64, Item<Label>>, seed: u64) {
   proved require is_queue_of(queue.items(), held, seed)
   claim is_queue_of(queue.items(), held, seed) and is_front_current(queue.items(), held)
+  claim terminates
 
   while queue.peek() is some(front) and front.weight < held[front.hash].weight {
     invariant is_queue_of(queue.items(), held, seed)
+    decreases queue.items().count(entry => entry.weight < held[entry.hash].weight)
 
     queue.replace_first(Priority { ..front, weight: held[front.hash].weight }, is_below)
   }
@@ -242,6 +257,22 @@ pub spec fn is_repeat_of<Label: Ordered>(arrival: Item<Label>, item: Item<Label>
   arrival.hash == item.hash
     and arrival.weight <= item.weight
     and (arrival.weight < item.weight or item.label <= arrival.label)
+}
+
+// The list has each of the stream's items that weighs anything, once, at its greatest weight.
+pub spec fn is_distinct_items_of<Label: Ordered>(
+  items: [Item<Label>],
+  stream: [Item<Label>],
+) -> Bool {
+  items.all_distinct(item => item.hash)
+    and (every item in items { item.weight > 0 and stream.has(item) })
+    and every arrival in stream {
+      arrival.weight == 0 or any item in items { is_repeat_of(arrival, item) }
+    }
+}
+
+pub spec fn weight_where<Label>(items: [Item<Label>], matches: fn(Label) -> Bool) -> Int {
+  items.sum(item => if matches(item.label) { item.weight } else { 0 })
 }
 
 spec fn ranks_below<Label>(a: Item<Label>, b: Item<Label>, seed: u64) -> Bool {

@@ -222,3 +222,27 @@ pub proof fn sketch_is_unique<Label: Key + Ordered + Copy + Owned>(
   has_more_keys(a.held, b.held)
   has_more_keys(b.held, a.held)
 }
+
+// A sketch is exact just when its stream's distinct items fit, and then it holds all of them.
+pub proof fn exact_when_items_fit<Label: Key + Ordered + Copy + Owned>(
+  sketch: Sketch<Label>,
+  stream: [Item<Label>],
+  items: [Item<Label>],
+) {
+  require sketch.is_sketch_of(stream), is_distinct_items_of(items, stream)
+  claim sketch.is_exact() == (items.size <= sketch.capacity)
+  claim if sketch.is_exact() { is_permutation(sketch.held.values(), items) }
+
+  hashes = items.map(item => item.hash)
+  prove every hash, item in sketch.held { hashes.has(hash) } by { prove stream.has(item) }
+  pigeonhole(sketch.held.keys(), hash => hash, hashes)
+  if sketch.is_exact() {
+    prove every item in items { sketch.holds(item) } by {
+      prove sketch.accounts_for(item)
+      prove stream.has(sketch.held[item.hash])
+    }
+
+    pigeonhole(items, item => item.hash, sketch.held.keys())
+    pigeonhole(items, item => item, sketch.held.values())
+  }
+}
