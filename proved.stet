@@ -13,7 +13,6 @@ pub fn sketch_of(stream: [Arrival], capacity: Capacity, seed: u64) -> Sketch<Tex
 
   var sketch = Sketch<Text>.new(capacity, seed)
   for at, arrival in stream {
-    invariant sketch.capacity == capacity and sketch.seed == seed
     invariant sketch.is_sketch_of(stream[..at])
 
     sketch.add(arrival.hash, arrival.weight, arrival.label)

@@ -142,12 +142,7 @@ pub fn Sketch.merge(edit self, other: Sketch<Label>) fails MergeError {
   if other.capacity < @capacity { fail :smaller_capacity }
 
   for _, item in other.held {
-    invariant @capacity == old @capacity and @seed == old @seed
-    invariant every _, each in @held { (old self).holds(each) or other.holds(each) }
     invariant every hash, each in other.held { _rest.has(hash) or @accounts_for(each) }
-    invariant every each: Item<Label> {
-      if (old self).accounts_for(each) { @accounts_for(each) }
-    }
 
     @add(item.hash, item.weight, item.label)
   }

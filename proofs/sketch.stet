@@ -38,9 +38,6 @@ proof fn queue_follows_items<Label>(
 
   if not held_before.has(entry.hash) {
     entries = if is_swap { before.with_item_at(0, entry) } else { before + [entry] }
-    prove entries.all_distinct(each => each.hash)
-    permutation_distinct(after, entries, each => each.hash)
-    permutation_has_same_items(after, entries)
     prove every hash, _ in held {
       any each in entries { each.hash == hash }
     }
@@ -50,25 +47,12 @@ proof fn queue_follows_items<Label>(
 proof fn ranks_are_ordered<Label>(a: Item<Label>, b: Item<Label>, c: Item<Label>, seed: u64) {
   about ranks_below(a, b, seed), ranks_below(b, c, seed)
   claim if ranks_below(a, b, seed) and ranks_below(b, c, seed) { ranks_below(a, c, seed) }
-
-  unfold ranks_below(a, b, seed)
-  unfold ranks_below(b, c, seed)
-  unfold ranks_below(a, c, seed)
-  priority.is_transitive(
-    Priority.of(a.hash, a.weight, seed),
-    Priority.of(c.hash, c.weight, seed),
-    Priority.of(b.hash, b.weight, seed),
-  )
-  priority.is_asymmetric(Priority.of(b.hash, b.weight, seed), Priority.of(c.hash, c.weight, seed))
 }
 
 proof fn ranks_compare<Label>(a: Item<Label>, b: Item<Label>, seed: u64) {
   about ranks_below(a, b, seed)
   claim ranks_below(a, b, seed)
     == if a.hash == b.hash { a.weight < b.weight } else { not ranks_below(b, a, seed) }
-
-  unfold ranks_below(a, b, seed)
-  unfold ranks_below(b, a, seed)
 }
 
 // A rank depends on the hash and the weight, and not on the label.
@@ -82,11 +66,6 @@ proof fn repeat_ranks_no_higher<Label: Ordered>(
   claim if is_repeat_of(repeat, item) and ranks_below(item, other, seed) {
     ranks_below(repeat, other, seed)
   }
-
-  ranks_compare(repeat, item, seed)
-  ranks_are_ordered(repeat, item, other, seed)
-  unfold ranks_below(item, other, seed)
-  unfold ranks_below(repeat, other, seed)
 }
 
 proof fn front_is_lowest<Label: Key + Ordered + Copy + Owned>(sketch: Sketch<Label>) {
@@ -179,10 +158,6 @@ proof fn held_items_stand_for_all<Label: Key + Ordered + Copy + Owned>(
       sketch.held.has(hash) and is_repeat_of(item, sketch.held[hash])
     } {
       has_more_keys(other.held, sketch.held)
-      prove every hash, item in sketch.held { ranks_below(arrival, item, sketch.seed) } by {
-        ranks_compare(arrival, item, sketch.seed)
-        repeat_ranks_no_higher(other.held[hash], item, arrival, sketch.seed)
-      }
     }
   }
 }
@@ -196,13 +171,8 @@ proof fn holds_what_other_holds<Label: Key + Ordered + Copy + Owned>(
   require b.accounts_for(item), every _, each in b.held { a.accounts_for(each) }
   claim b.holds(item)
 
-  if b.held.get(item.hash) is some(rival) {
-    ranks_compare(item, rival, a.seed)
-    prove a.accounts_for(rival)
-  } else {
-    prove every hash, each in b.held { a.held.has(hash) } by { ranks_compare(item, each, a.seed) }
-    has_more_keys(b.held, a.held)
-  }
+  // If b had dropped the item, a would hold it along with all of b's, which is one too many.
+  if not b.held.has(item.hash) { has_more_keys(b.held, a.held) }
 }
 
 // A stream has only one sketch for each capacity and seed.
@@ -214,13 +184,8 @@ pub proof fn sketch_is_unique<Label: Key + Ordered + Copy + Owned>(
   require a.seed == b.seed, a.capacity == b.capacity, a.is_sketch_of(stream), b.is_sketch_of(stream)
   claim a == b
 
-  prove every _, item in a.held { b.accounts_for(item) }
-  prove every _, item in b.held { a.accounts_for(item) }
   prove every _, item in a.held { b.holds(item) } by { holds_what_other_holds(a, b, item) }
   prove every _, item in b.held { a.holds(item) } by { holds_what_other_holds(b, a, item) }
-
-  has_more_keys(a.held, b.held)
-  has_more_keys(b.held, a.held)
 }
 
 // A sketch is exact just when its stream's distinct items fit, and then it holds all of them.
@@ -234,7 +199,6 @@ pub proof fn exact_when_items_fit<Label: Key + Ordered + Copy + Owned>(
   claim if sketch.is_exact() { is_permutation(sketch.held.values(), items) }
 
   hashes = items.map(item => item.hash)
-  prove every hash, item in sketch.held { hashes.has(hash) } by { prove stream.has(item) }
   pigeonhole(sketch.held.keys(), hash => hash, hashes)
   if sketch.is_exact() {
     prove every item in items { sketch.holds(item) } by {
