@@ -55,3 +55,6 @@ pub proof fn rises_with_weight(a: Priority, b: Priority) {
   require a.hash == b.hash, a.noise == b.noise
   claim is_below(a, b) == (a.weight < b.weight)
 }
+
+// A heap needs this of its comparison.
+pub proof fn orders_a_heap(entries: [Priority]) { claim is_strict_weak_order(entries, is_below) }

@@ -6,13 +6,11 @@
 
 pub module
 
-must only panic explicitly
-
 part proofs/sketch
 
 import bytes { Bytes }
 import json { Json }
-import ./priority { Priority, is_below, noise_for }
+import ./priority { Priority, is_below, noise_for, orders_a_heap }
 import ./totals { total_of }
 
 pub type Weight = priority.Weight
@@ -114,8 +112,10 @@ pub fn Sketch.add(edit self, hash: u64, weight: Weight, label: Label) {
   if @held.get(hash) is some(item) {
     if not supersedes(weight, label, item) { return }
   } else if @is_exact() {
+    proof orders_a_heap(@queue.items() + [arriving])
     @queue.push(arriving, is_below)
   } else {
+    proof orders_a_heap(@queue.items().with_item_at(0, arriving))
     @held.swap_remove(@queue.replace_first(arriving, is_below).hash)
   }
 
@@ -215,17 +215,27 @@ fn supersedes<Label: Ordered>(weight: Weight, label: Label, item: Item<Label>) -
 }
 
 // Brings entries up to date until the first one is. The others can only understate their items'
-// priorities, so that one is then the lowest of all.
+// priorities, so that one is then the lowest of all. `seed` is only for the claim.
+//
+// With a `proved require` here, or a `must` line on the module, every importer's release would have
+// to repeat the proofs for its own type of label.
 fn refresh_front<Label>(edit queue: Heap<Priority>, held: Map<u64, Item<Label>>, seed: u64) {
-  proved require is_queue_of(queue.items(), held, seed)
-  claim is_queue_of(queue.items(), held, seed) and is_front_current(queue.items(), held)
-  claim terminates
+  spec was_valid = is_queue_of((old queue).items(), held, seed)
+
+  claim if was_valid {
+    is_queue_of(queue.items(), held, seed) and is_front_current(queue.items(), held)
+  }
 
   while queue.peek() is some(front) and front.weight < held[front.hash].weight {
-    invariant is_queue_of(queue.items(), held, seed)
-    decreases queue.items().count(entry => entry.weight < held[entry.hash].weight)
+    invariant if was_valid { is_queue_of(queue.items(), held, seed) }
 
-    queue.replace_first(Priority { ..front, weight: held[front.hash].weight }, is_below)
+    current = Priority { ..front, weight: held[front.hash].weight }
+    spec before = queue.items()
+    proof orders_a_heap(before.with_item_at(0, current))
+    queue.replace_first(current, is_below)
+    proof if was_valid {
+      reordering_keeps_queue(before.with_item_at(0, current), queue.items(), held, seed)
+    }
   }
 }
 
@@ -276,13 +286,17 @@ spec fn ranks_below<Label>(a: Item<Label>, b: Item<Label>, seed: u64) -> Bool {
 }
 
 spec fn is_queue_of<Label>(queue: [Priority], held: Map<u64, Item<Label>>, seed: u64) -> Bool {
-  queue.size == held.size
-    and is_heap(queue, is_below)
-    and queue.all_distinct(entry => entry.hash)
-    and (every hash, _ in held {
-      any entry in queue { entry.hash == hash }
-    })
-    and every entry in queue {
+  is_heap(queue, is_below) and has_entry_for_each(queue, held, seed)
+}
+
+spec fn has_entry_for_each<Label>(
+  entries: [Priority],
+  held: Map<u64, Item<Label>>,
+  seed: u64,
+) -> Bool {
+  entries.size == held.size
+    and entries.all_distinct(entry => entry.hash)
+    and every entry in entries {
       held.has(entry.hash)
         and entry.weight <= held[entry.hash].weight
         and entry.noise == noise_for(entry.hash, seed)

@@ -36,12 +36,28 @@ proof fn queue_follows_items<Label>(
 
   claim is_queue_of(after, held, seed)
 
-  if not held_before.has(entry.hash) {
-    entries = if is_swap { before.with_item_at(0, entry) } else { before + [entry] }
-    prove every hash, _ in held {
-      any each in entries { each.hash == hash }
-    }
+  // Each kind of change has its own step, which keeps the search short for any type of label.
+  if held_before.has(entry.hash) {
+    prove has_entry_for_each(before, held, seed)
+  } else if is_swap {
+    reordering_keeps_queue(before.with_item_at(0, entry), after, held, seed)
+  } else {
+    reordering_keeps_queue(before + [entry], after, held, seed)
   }
+}
+
+proof fn reordering_keeps_queue<Label>(
+  before: [Priority],
+  after: [Priority],
+  held: Map<u64, Item<Label>>,
+  seed: u64,
+) {
+  require has_entry_for_each(before, held, seed), is_permutation(after, before)
+  claim has_entry_for_each(after, held, seed)
+
+  // The hashes are still distinct, and the entries are the same.
+  permutation_distinct(after, before, entry => entry.hash)
+  permutation_has_same_items(after, before)
 }
 
 proof fn ranks_are_ordered<Label>(a: Item<Label>, b: Item<Label>, c: Item<Label>, seed: u64) {
@@ -79,6 +95,9 @@ proof fn front_is_lowest<Label: Key + Ordered + Copy + Owned>(sketch: Sketch<Lab
   }
 
   if queue.size > 0 {
+    // The queue has as many hashes as there are items, so it has every item's.
+    pigeonhole(queue, entry => entry.hash, sketch.held.keys())
+    orders_a_heap(queue)
     heap_root_is_minimum(queue, is_below)
     lowest = sketch.held[queue[0].hash]
     prove every entry in queue {
@@ -207,6 +226,14 @@ pub proof fn exact_when_items_fit<Label: Key + Ordered + Copy + Owned>(
     }
 
     pigeonhole(items, item => item.hash, sketch.held.keys())
+
+    // Items with different hashes are different.
+    prove items.all_distinct(item => item) by {
+      prove every i in 0..items.size {
+        every j in 0..i { items[i].hash != items[j].hash }
+      }
+    }
+
     pigeonhole(items, item => item, sketch.held.values())
   }
 }
