@@ -142,6 +142,7 @@ pub fn Sketch.merge(edit self, other: Sketch<Label>) fails MergeError {
   if other.capacity < @capacity { fail :smaller_capacity }
 
   for _, item in other.held {
+    // Each of the other's items is either still to come or accounted for.
     invariant every hash, each in other.held { _rest.has(hash) or @accounts_for(each) }
 
     @add(item.hash, item.weight, item.label)

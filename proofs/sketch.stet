@@ -55,9 +55,7 @@ proof fn reordering_keeps_queue<Label>(
   require has_entry_for_each(before, held, seed), is_permutation(after, before)
   claim has_entry_for_each(after, held, seed)
 
-  // The hashes are still distinct, and the entries are the same.
   permutation_distinct(after, before, entry => entry.hash)
-  permutation_has_same_items(after, before)
 }
 
 proof fn ranks_are_ordered<Label>(a: Item<Label>, b: Item<Label>, c: Item<Label>, seed: u64) {
@@ -104,8 +102,9 @@ proof fn front_is_lowest<Label: Key + Ordered + Copy + Owned>(sketch: Sketch<Lab
       not ranks_below(sketch.held[entry.hash], lowest, sketch.seed)
     } by {
       current = Priority.of(entry.hash, sketch.held[entry.hash].weight, sketch.seed)
-      unfold ranks_below(sketch.held[entry.hash], lowest, sketch.seed)
       priority.rises_with_weight(current, entry)
+
+      // The item is no lower than its entry, which is no lower than the front.
       priority.is_transitive(current, entry, queue[0])
     }
   }
@@ -220,10 +219,7 @@ pub proof fn exact_when_items_fit<Label: Key + Ordered + Copy + Owned>(
   hashes = items.map(item => item.hash)
   pigeonhole(sketch.held.keys(), hash => hash, hashes)
   if sketch.is_exact() {
-    prove every item in items { sketch.holds(item) } by {
-      prove sketch.accounts_for(item)
-      prove stream.has(sketch.held[item.hash])
-    }
+    prove every item in items { sketch.holds(item) }
 
     pigeonhole(items, item => item.hash, sketch.held.keys())
 
