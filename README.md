@@ -56,7 +56,7 @@ demo/main.stet sketches a month of backups from three hosts, whose true total is
     without photos: 472 ± 51 MB
 
 ## What's proved
-proved.stet states these for every stream, capacity and seed, with Text labels.
+These hold for every stream, capacity and seed. The claims are in proved.stet and uniqueweight.stet, and are checked with Text labels.
 - A sketch never holds more than `capacity` + 1 items, and each is a real arrival, held once, at its item's greatest weight.
 - Repeating an item at a lower weight, or at the same weight and label, changes nothing, even if the item had been dropped.
 - Merging, in any order or grouping, gives a sketch that's equal to that of the combined stream. It's refused only for another seed or a smaller capacity, and then changes nothing.
