@@ -2,7 +2,7 @@
 // scrambling of hashes with the real one.
 
 import ../priority { noise_for }
-import ../uniqueweight { Item, Sketch, Weight }
+import ../uniqueweight { Estimate, Item, Sketch, Weight }
 
 pub type SmallCapacity = Int where 1 <= it <= 6
 
@@ -40,20 +40,26 @@ pub fn expected_items(stream: [Item<u8>], capacity: Int, seed: u64) -> List<Item
   ranked(stream, seed).first_items(capacity + 1).sorted_by(item => item.hash)
 }
 
-// Scales each kept item that has this label by its chance of being kept.
-pub fn expected_weight(stream: [Item<u8>], capacity: Int, seed: u64, label: u8) -> F64 {
+// Scales each kept item whose label matches by its chance of being kept. The variance is Horvitz
+// and Thompson's, plus the square of the most that one missed item could weigh, which is the
+// cutoff.
+pub fn expected_estimate(
+  stream: [Item<u8>],
+  capacity: Int,
+  seed: u64,
+  matches: fn(u8) -> Bool,
+) -> Estimate {
   items = ranked(stream, seed)
-  cutoff = if items.get(capacity) is some(item) {
-    F64(item.weight) / (F64(draw(item, seed)) / 2.0.powi(64))
-  } else {
-    0.0
-  }
+  cutoff = F64(items[capacity].weight) / (F64(draw(items[capacity], seed)) / 2.0.powi(64))
+  sample = items[..capacity].filter(item => matches(item.label))
 
-  var sum = 0.0
-  for item in items.first_items(capacity) {
+  var weight = 0.0, variance = cutoff.powi(2)
+  for item in sample {
     chance = if F64(item.weight) >= cutoff { 1.0 } else { F64(item.weight) / cutoff }
-    if item.label == label { sum += F64(item.weight) / chance }
+    scaled = F64(item.weight) / chance
+    weight += scaled
+    variance += scaled.powi(2) * (1.0 - chance)
   }
 
-  sum
+  Estimate { weight, standard_error: variance.sqrt(), sample_size: sample.size }
 }

@@ -1,5 +1,6 @@
-import uniqueweight { Estimate, Sketch, Total }
-import ./model { Arrival, SmallCapacity, distinct_items, expected_weight, items_of, sketch_of }
+import random
+import uniqueweight { Estimate, Item, Sketch, Total }
+import ./model { Arrival, SmallCapacity, distinct_items, expected_estimate, items_of, sketch_of }
 
 expect Sketch<Text>.new(1).total() == :exact(0)
 expect "{Total.exact(1500)}" == "exactly 1500"
@@ -45,22 +46,41 @@ test "an item that outweighs the rest counts at its own weight" (seed: u64) {
   expect sketch.total_where(label => label == "huge").value() == 1_000_000.0
 }
 
-test "totals agree with the model" (arrivals: List<Arrival>, capacity: SmallCapacity, seed: u64) {
-  stream = items_of(arrivals)
+fn is_close(actual: F64, expected: F64) -> Bool { (actual - expected).abs() <= expected * 1e-12 }
+
+// Label 3 matches nothing, and 4 stands for the overall total.
+fn expect_totals_of_model(stream: [Item<u8>], capacity: Int, seed: u64) {
   distinct = distinct_items(stream)
   sketch = sketch_of(stream, capacity, seed)
-  for wanted in [u8(0), 1, 2] {
-    total = sketch.total_where(label => label == wanted)
+  for wanted in 0..=4 {
+    total = if wanted == 4 { sketch.total() } else { sketch.total_where(label => label == wanted) }
     if distinct.size <= capacity {
-      expect total
-        == :exact(distinct.filter(item => item.label == wanted).sum(item => i128(item.weight)))
+      matching = distinct.filter(item => wanted == 4 or item.label == wanted)
+      expect total == :exact(matching.sum(item => i128(item.weight)))
     } else {
-      expected = expected_weight(stream, capacity, seed, wanted)
+      expected = expected_estimate(stream, capacity, seed, label => wanted == 4 or label == wanted)
       expect total is :estimated(estimate)
-        and (estimate.weight - expected).abs() <= expected * 1e-12
+        and is_close(estimate.weight, expected.weight)
+        and is_close(estimate.standard_error, expected.standard_error)
         and estimate.standard_error > 0.0
+        and estimate.sample_size == expected.sample_size
     }
   }
+}
+
+test "totals agree with the model" (arrivals: List<Arrival>, capacity: SmallCapacity, seed: u64) {
+  expect_totals_of_model(items_of(arrivals), capacity, seed)
+}
+
+test "totals agree with the model on a long stream of light and heavy items" {
+  var rng = random.new(5)
+  stream = List.filled_by(5000, _ => Item {
+    hash: u64(rng.below(2000)),
+    weight: 1_000_000_000 / (1 + rng.below(100_000)),
+    label: u8(rng.below(3)),
+  })
+
+  expect_totals_of_model(stream, each(1, 30, 1000, 2000), 0)
 }
 
 data Source { host: Text, folder: Text }
