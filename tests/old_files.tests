@@ -1,0 +1,81 @@
+// Sketches just as earlier releases wrote them. People have such files, so if one of these tests
+// fails, mend the code and leave the samples alone. A new format gets a new sample.
+
+import bytes
+import codec
+import json
+import uniqueweight { Sketch }
+
+// The stream that the samples were made from.
+fn sketch_of_blocks(from: Int, to: Int) -> Sketch<Text> {
+  var sketch = Sketch<Text>.new(3, seed: 7)
+  for block in from..to {
+    label = if block % 2 == 0 { "mail" } else { "code" }
+    sketch.add(u64(block) *% 0x1234_5678_9abc_def1, 1000 + block, label)
+  }
+
+  sketch
+}
+
+// The sketch of the first `block_count` blocks, in both formats.
+data Sample { block_count: Int, json: Text, hex: Text }
+
+const first_exact = Sample {
+  block_count: 2,
+  json: `{"capacity":3,"seed":7,"items":[{"hash":0,"weight":1000,"label":"mail"},`
+    + `{"hash":1311768467463790321,"weight":1001,"label":"code"}]}`,
+  hex: "83f60991a5e9eca20314b919ce6ae10019e803446d61696c1ff1debc9a7856341219e90344636f64650307",
+}
+
+const first_estimated = Sample {
+  block_count: 1000,
+  json: `{"capacity":3,"seed":7,"items":[`
+    + `{"hash":5493030457504611757,"weight":1637,"label":"code"},`
+    + `{"hash":9838263505978418330,"weight":1570,"label":"mail"},`
+    + `{"hash":11395988561091677279,"weight":1079,"label":"code"},`
+    + `{"hash":15823207138781956450,"weight":1898,"label":"mail"}]}`,
+  hex: "83f60991a5e9eca40314b919ce6ae11fadbdf607192a3b4c19650644636f64651f9a6488888888888819220644"
+    + "6d61696c1f5fcc48c037af269e19370444636f64651f620986ca0e5397db196a07446d61696c0307",
+}
+
+fn Sample.bytes(self) -> List<u8> { codec.from_hex(@hex) else panic("it should be hex") }
+
+// Each test that calls this runs once for each format.
+fn Sample.read(self) -> Sketch<Text> {
+  sketch = if each(true, false) {
+    json.try_decode<Sketch<Text>>(@json)
+  } else {
+    bytes.try_decode<Sketch<Text>>(@bytes())
+  }
+
+  sketch else panic("an old file should still be read")
+}
+
+test "an old file holds the sketch that its stream gives today" {
+  sample = each(first_exact, first_estimated)
+  expect sample.read() == sketch_of_blocks(0, sample.block_count)
+}
+
+test "an old file gives the total that it always did" {
+  expect "{first_exact.read().total()}" == "exactly 2001"
+  expect "{first_estimated.read().total()}" == "about 806595 ± 536658"
+}
+
+test "an old file merges with a new sketch, in either direction" {
+  saved = first_estimated.read()
+  fresh = sketch_of_blocks(500, 2000)
+  var merged = copy saved, reversed = copy fresh
+  merged.merge(fresh)
+  reversed.merge(saved)
+  expect merged == sketch_of_blocks(0, 2000) and reversed == merged
+
+  // Each side has an item that the merged sketch needs.
+  expect merged != saved and merged != fresh
+  expect "{merged.total()}" == "about 2570732 ± 1712371"
+}
+
+test "a sketch is written just as the latest samples were" {
+  sample = each(first_exact, first_estimated)
+  sketch = sketch_of_blocks(0, sample.block_count)
+  expect json.encode(sketch) == sample.json and bytes.encode(sketch) == sample.bytes()
+}
