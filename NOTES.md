@@ -16,4 +16,4 @@ We decided that the hash alone identifies an item, that it has the label of its 
 ## Other rules
 - An arrival that weighs 0 is ignored, and doesn't count toward the capacity.
 - A standard error allows for one item that the sample missed, so it's never 0, even when nothing matches.
-- Saved sketches are written alike if they're equal. An item's priority has to stay the same in later releases, or they would no longer merge correctly.
+- Saved sketches are written alike if they're equal. An item's priority has to stay the same in later releases, or they would no longer merge correctly. Every release reads the files of those before it.

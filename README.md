@@ -32,7 +32,9 @@ fn main() {
 | `totals_by(group_of)` | Returns a Map with a total for each group of labels in the sample. A light group may be missing from an estimate. |
 | `is_exact()`, `items()`, `==` | Say whether everything has fit, list the items that are held, and compare two sketches. |
 
-To save a sketch or send it to another machine, use `json.encode` and `json.decode<Sketch<Text>>`, or `bytes.encode` and `bytes.try_decode<Sketch<Text>>`.
+To save a sketch or send it to another machine, use `json.encode` and `json.decode<Sketch<Text>>`, or `bytes.encode` and `bytes.try_decode<Sketch<Text>>`. A checksum covers the capacity, the seed and each hash and weight, so a damaged file is refused rather than given another overall total. It doesn't cover labels, whose type you may change, so a damaged label can move an item to another group.
+
+The first release wrote no checksum. Its files are still read, but damage to one can go unnoticed until it has been saved again. It can read today's JSON but not today's bytes, so upgrade the machines that read sketches first. If your program saved sketches with it, `stet check` will say that they may not be read as they were. They are, so run the `stet accept` command that it prints, with the words that end in `:same`.
 
 **The hash alone identifies an item.** Use a 64-bit hash such as `xxh.xxh64`, the first eight bytes of a longer one, or a plain id. An item has one label: that of its heaviest arrival, or in a tie the one that sorts first. So a block that two hosts share counts for only one of them in a breakdown by host. To find how much each holds, keep a sketch for each, as the demo does.
 
@@ -67,6 +69,6 @@ These hold for every stream, capacity and seed. The claims are in proved.stet an
 - Equal sketches give the same estimates, to the last bit.
 - Calls finish without a panic, even with the greatest weights and capacity.
 - `totals_by` agrees with `total_where`, and `items` with the model.
-- A saved sketch reads back equal, and items that no sketch could hold are refused. There's no checksum, so other damage may go unnoticed.
+- A saved sketch reads back equal, and items that no sketch could hold are refused. Fixed files from each release are read and merged, and damaged ones are refused.
 
 A negative weight or a capacity below 1 is the caller's mistake, which is checked at run time and panics at the call.

@@ -9,6 +9,7 @@ pub module
 part proofs/sketch
 
 import bytes { Bytes }
+import crc
 import json { Json }
 import ./priority { Priority, is_below, noise_for, orders_a_heap }
 import ./totals { total_of }
@@ -54,20 +55,35 @@ pub Sketch<Label> is Equal {
   }
 }
 
-// What a format such as JSON writes for a sketch. Equal sketches are written alike.
-pub data SavedSketch<Label> { capacity: Capacity, seed: u64, items: List<Item<Label>> }
+// What a format such as JSON writes for a sketch. Equal sketches are written alike. The first
+// release wrote no checksum, and its files still have to be read.
+pub data SavedSketch<Label> {
+  capacity: Capacity,
+  seed: u64,
+  items: List<Item<Label>>,
+  checksum: u64? = none,
+}
 
 pub SavedSketch<Label: Json> is Json
 pub SavedSketch<Label: Bytes<For>> is Bytes
 
 pub Sketch<Label> is StandIn {
-  rejection = "must have at most capacity + 1 items, each with its own hash and a weight above 0"
+  rejection =
+    "must match its checksum, and have at most capacity + 1 different items that weigh anything"
 
   fn stand_in(self) -> SavedSketch<Label> {
-    SavedSketch { capacity: @capacity, seed: @seed, items: @items() }
+    items = @items()
+    checksum = checksum_of(@capacity, @seed, items)
+    SavedSketch { capacity: @capacity, seed: @seed, items, checksum }
   }
 
   fn from_stand_in(take saved: SavedSketch<Label>) -> Sketch<Label>? {
+    // Most damage would give a valid sketch of some other stream, which may even look exact.
+    if saved.checksum is some(checksum)
+        and checksum != checksum_of(saved.capacity, saved.seed, saved.items) {
+      return none
+    }
+
     var sketch = Sketch<Label>.new(saved.capacity, saved.seed)
     for item in saved.items { sketch.add(item.hash, item.weight, item.label) }
 
@@ -75,6 +91,18 @@ pub Sketch<Label> is StandIn {
     // exact.
     if sketch.held.size == saved.items.size { sketch } else { none }
   }
+}
+
+// Covers all that the overall total depends on. Labels are left out, since their type is the
+// caller's, and a new field in it would otherwise make every saved sketch look damaged.
+fn checksum_of<Label>(capacity: Capacity, seed: u64, items: [Item<Label>]) -> u64 {
+  var checksum = with_pair(0, u64(capacity), seed)
+  for item in items { checksum = with_pair(checksum, item.hash, u64(item.weight)) }
+  checksum
+}
+
+fn with_pair(checksum: u64, first: u64, second: u64) -> u64 {
+  crc.crc64(crc.crc64(checksum, first.le_bytes()), second.le_bytes())
 }
 
 // Memory is only used as items arrive. A different seed picks a different sample of the same

@@ -20,6 +20,7 @@ fn sketch_of_blocks(from: Int, to: Int) -> Sketch<Text> {
 // The sketch of the first `block_count` blocks, in both formats.
 data Sample { block_count: Int, json: Text, hex: Text }
 
+// The first release wrote no checksum.
 const first_exact = Sample {
   block_count: 2,
   json: `{"capacity":3,"seed":7,"items":[{"hash":0,"weight":1000,"label":"mail"},`
@@ -38,6 +39,27 @@ const first_estimated = Sample {
     + "6d61696c1f5fcc48c037af269e19370444636f64651f620986ca0e5397db196a07446d61696c0307",
 }
 
+const second_exact = Sample {
+  block_count: 2,
+  json: `{"capacity":3,"seed":7,"items":[{"hash":0,"weight":1000,"label":"mail"},`
+    + `{"hash":1311768467463790321,"weight":1001,"label":"code"}],"checksum":18297023075289428642}`,
+  hex: "84f60991a587abe9eca20314b919ce6ae10019e803446d61696c1ff1debc9a7856341219e90344636f646503"
+    + "1fa272c0918b15ecfd07",
+}
+
+const second_estimated = Sample {
+  block_count: 1000,
+  json: `{"capacity":3,"seed":7,"items":[`
+    + `{"hash":5493030457504611757,"weight":1637,"label":"code"},`
+    + `{"hash":9838263505978418330,"weight":1570,"label":"mail"},`
+    + `{"hash":11395988561091677279,"weight":1079,"label":"code"},`
+    + `{"hash":15823207138781956450,"weight":1898,"label":"mail"}],`
+    + `"checksum":12031170366116722768}`,
+  hex: "84f60991a587abe9eca40314b919ce6ae11fadbdf607192a3b4c19650644636f64651f9a648888888888881922"
+    + "06446d61696c1f5fcc48c037af269e19370444636f64651f620986ca0e5397db196a07446d61696c03"
+    + "1f50f89740b44df7a607",
+}
+
 fn Sample.bytes(self) -> List<u8> { codec.from_hex(@hex) else panic("it should be hex") }
 
 // Each test that calls this runs once for each format.
@@ -52,7 +74,7 @@ fn Sample.read(self) -> Sketch<Text> {
 }
 
 test "an old file holds the sketch that its stream gives today" {
-  sample = each(first_exact, first_estimated)
+  sample = each(first_exact, first_estimated, second_exact, second_estimated)
   expect sample.read() == sketch_of_blocks(0, sample.block_count)
 }
 
@@ -62,7 +84,7 @@ test "an old file gives the total that it always did" {
 }
 
 test "an old file merges with a new sketch, in either direction" {
-  saved = first_estimated.read()
+  saved = each(first_estimated, second_estimated).read()
   fresh = sketch_of_blocks(500, 2000)
   var merged = copy saved, reversed = copy fresh
   merged.merge(fresh)
@@ -75,7 +97,7 @@ test "an old file merges with a new sketch, in either direction" {
 }
 
 test "a sketch is written just as the latest samples were" {
-  sample = each(first_exact, first_estimated)
+  sample = each(second_exact, second_estimated)
   sketch = sketch_of_blocks(0, sample.block_count)
   expect json.encode(sketch) == sample.json and bytes.encode(sketch) == sample.bytes()
 }

@@ -7,13 +7,15 @@ fn read_items(items: Str) -> Sketch<u8>? {
   json.try_decode<Sketch<u8>>(`{"capacity":1,"seed":0,"items":[` + items + "]}")
 }
 
-test "a sketch is written as its settings and its items" {
+// The checksum comes from a separate implementation of CRC-64.
+test "a sketch is written as its settings, its items and a checksum" {
   var sketch = Sketch<u8>.new(5, seed: 9)
   sketch.add(2, 20, 0)
   sketch.add(1, 10, 7)
   expect json.encode(sketch)
     == `{"capacity":5,"seed":9,"items":[`
-      + `{"hash":1,"weight":10,"label":7},{"hash":2,"weight":20,"label":0}]}`
+      + `{"hash":1,"weight":10,"label":7},{"hash":2,"weight":20,"label":0}],`
+      + `"checksum":9865383340904841451}`
 }
 
 test "a sketch that's read back carries on as if it had never been saved" (

@@ -1,0 +1,94 @@
+// A damaged file has to be refused, since it could otherwise give a wrong total and call it exact.
+
+import bytes
+import json
+import sim
+import uniqueweight { Sketch }
+import ./model { Arrival, SmallCapacity, items_of, sketch_of }
+
+type Format = json | bytes
+
+fn Format.write(self, sketch: Sketch<u8>) -> List<u8> {
+  match self {
+    :json => json.encode(sketch).into_bytes()
+    :bytes => bytes.encode(sketch)
+  }
+}
+
+fn Format.read(self, saved: [u8]) -> Sketch<u8>? {
+  match self {
+    :json => json.try_decode<Sketch<u8>>(try saved.utf8())
+    :bytes => bytes.try_decode<Sketch<u8>>(saved)
+  }
+}
+
+// The checksum doesn't cover labels, so they may differ. Nothing else may.
+fn expect_refused_or_same(format: Format, damaged: [u8], original: Sketch<u8>) {
+  if format.read(damaged) is some(sketch) {
+    expect sketch.total() == original.total()
+    expect sketch.capacity == original.capacity and sketch.seed == original.seed
+    expect sketch.items().map(item => (item.hash, item.weight))
+      == original.items().map(item => (item.hash, item.weight))
+  }
+}
+
+fn sketch_of_blocks(count: Int) -> Sketch<u8> {
+  var sketch = Sketch<u8>.new(5)
+  for hash in 0..count { sketch.add(u64(hash), 1000, 1) }
+  sketch
+}
+
+test "a capacity that has grown doesn't make an estimate look exact" {
+  saved = json.encode(sketch_of_blocks(1000))
+  expect json.try_decode<Sketch<u8>>(saved)?.total() is some(:estimated(_))
+
+  damaged = saved.replace(`"capacity":5`, `"capacity":7`)
+  expect json.decode<Sketch<u8>>(damaged) fails json.Error { .. }
+}
+
+test "no change to one byte gives another total" {
+  format = each(Format.all)
+  sketch = sketch_of_blocks(each(0, 3, 1000))
+  saved = format.write(sketch)
+  for at in 0..saved.size {
+    var damaged = copy saved
+    for byte in 0..256 {
+      damaged[at] = u8(byte)
+      expect_refused_or_same(format, damaged, sketch)
+    }
+  }
+}
+
+test "nor does a flipped bit, or a run of bytes that's lost" (
+  format: Format,
+  arrivals: List<Arrival>,
+  capacity: SmallCapacity,
+  seed: u64,
+) {
+  sketch = sketch_of(items_of(arrivals), capacity, seed)
+  saved = format.write(sketch)
+  expect format.read(saved) == sketch
+  for at in 0..saved.size {
+    var damaged = copy saved
+    damaged[at] ^= 1 << Sim.below(8)
+    expect_refused_or_same(format, damaged, sketch)
+
+    end = at + 1 + Sim.below(saved.size - at)
+    expect_refused_or_same(format, saved[..at] + saved[end..], sketch)
+  }
+}
+
+test "a file that's cut short is refused" {
+  format = each(Format.all)
+  saved = format.write(sketch_of_blocks(1000))
+  for size in 0..saved.size { expect format.read(saved[..size]) is none }
+}
+
+// Without the cutoff's item, the rest would fit.
+test "a file that has lost a whole item is refused" {
+  sketch = sketch_of_blocks(1000)
+  saved = json.encode(sketch)
+  damaged =
+    saved.replace(`{"hash":` + "{sketch.items()[0].hash}" + `,"weight":1000,"label":1},`, "")
+  expect damaged != saved and json.try_decode<Sketch<u8>>(damaged) is none
+}
