@@ -1,6 +1,8 @@
 // The package's rules, as claims on functions that make the real calls. This file is only here for
 // its proofs, and the package's users can't import it.
 
+import bytes { Bytes }
+import json { Json }
 import ./uniqueweight {
   Capacity, Item, Sketch, Total, exact_when_items_fit, is_distinct_items_of, is_repeat_of,
   sketch_is_unique, weight_where,
@@ -86,4 +88,45 @@ pub fn totals_of(
 
   proof exact_when_items_fit(sketch, stream, items)
   (sketch.total(), sketch.total_where(label => labels.has(label)))
+}
+
+// A label of a caller's own.
+pub data Source is Json, Bytes { host: Text, volume: Int }
+pub Source is Ordered
+
+// Every call ends without a panic, on any sketch and any input. This is claimed here, and not by a
+// `must` line in the package, so that importers don't have to prove it again.
+pub fn calls_end_safely(with_text: Inputs<Text>, with_record: Inputs<Source>) {
+  claim never panics
+  claim terminates
+
+  make_every_call(with_text)
+  make_every_call(with_record)
+}
+
+pub data Inputs<Label: Key + Ordered + Copy + Owned> {
+  sketch: Sketch<Label>,
+  other: Sketch<Label>,
+  arrival: Item<Label>,
+  labels: Set<Label>,
+  file: List<u8>,
+}
+
+// Each of the package's public functions belongs here.
+fn make_every_call<Label: Key + Ordered + Copy + Owned + Json + Bytes<bytes.Anywhere>>(
+  inputs: Inputs<Label>,
+) {
+  var sketch = copy inputs.sketch
+  sketch.add(inputs.arrival.hash, inputs.arrival.weight, inputs.arrival.label)
+  sketch.merge(inputs.other) catch error { _ = "{error}" }
+
+  _ = Sketch<Label>.new(sketch.capacity, sketch.seed)
+  _ = (sketch.is_exact(), sketch.items(), sketch == inputs.other)
+
+  total = sketch.total_where(label => inputs.labels.has(label))
+  _ = (sketch.total(), total.value(), "{total}", sketch.totals_by(label => label))
+
+  _ = (json.encode(sketch), bytes.encode(sketch))
+  _ = json.decode<Sketch<Label>>(inputs.file) catch _ {}
+  _ = bytes.try_decode<Sketch<Label>>(inputs.file)
 }

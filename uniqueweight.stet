@@ -247,7 +247,8 @@ fn supersedes<Label: Ordered>(weight: Weight, label: Label, item: Item<Label>) -
 // priorities, so that one is then the lowest of all. `seed` is only for the claim.
 //
 // With a `proved require` here, or a `must` line on the module, every importer's release would have
-// to repeat the proofs for its own type of label.
+// to repeat the proofs for its own type of label. So proved.stet claims that calls end without a
+// panic, and test/importer.sh checks that an importer still releases.
 fn refresh_front<Label>(edit queue: Heap<Priority>, held: Map<u64, Item<Label>>, seed: u64) {
   spec was_valid = is_queue_of((old queue).items(), held, seed)
 
@@ -257,6 +258,7 @@ fn refresh_front<Label>(edit queue: Heap<Priority>, held: Map<u64, Item<Label>>,
 
   while queue.peek() is some(front) and front.weight < held[front.hash].weight {
     invariant if was_valid { is_queue_of(queue.items(), held, seed) }
+    decreases queue.items().count(entry => entry.weight < (held.get(entry.hash)?.weight else 0))
 
     current = Priority { ..front, weight: held[front.hash].weight }
     spec before = queue.items()
