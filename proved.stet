@@ -90,6 +90,35 @@ pub fn totals_of(
   (sketch.total(), sketch.total_where(label => labels.has(label)))
 }
 
+// So are a breakdown's. When it's exact, it has just the groups that the items are in. Any way of
+// grouping the labels that occur can be written as a map.
+pub fn breakdown_of(
+  sketch: Sketch<Text>,
+  stream: [Arrival],
+  items: [Arrival],
+  groups: Map<Text, Int>,
+) -> Map<Int, Total> {
+  proved require sketch.is_sketch_of(stream) and is_distinct_items_of(items, stream)
+  claim every group, _ in result {
+    any item in items { group_in(groups, item.label) == group }
+  }
+
+  claim if items.size <= sketch.capacity {
+    (every item in items { result.has(group_in(groups, item.label)) })
+      and every group, total in result {
+        total is :exact(weight)
+          and weight == weight_where(items, label => group_in(groups, label) == group)
+      }
+  } else {
+    every _, total in result { total is :estimated(_) }
+  }
+
+  proof exact_when_items_fit(sketch, stream, items)
+  sketch.totals_by(label => group_in(groups, label))
+}
+
+fn group_in(groups: Map<Text, Int>, label: Text) -> Int { groups.get(label) else 0 }
+
 // A label of a caller's own.
 pub data Source is Json, Bytes { host: Text, volume: Int }
 pub Source is Ordered

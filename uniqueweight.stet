@@ -214,10 +214,41 @@ pub fn Sketch.totals_by<Label, Group: Key + Ordered + Copy + Owned>(
   self,
   group_of: fn(Label) -> Group,
 ) -> Map<Group, Total> {
+  claim every _, total in result { (total is :exact(_)) == @is_exact() }
+  claim every group, _ in result {
+    any item in @held.values() { group_of(item.label) == group }
+  }
+
+  claim if @is_exact() {
+    every item in @held.values() { result.has(group_of(item.label)) }
+  }
+
+  claim every group, total in result {
+    if total is :exact(weight) {
+      weight == weight_where(@held.values(), label => group_of(label) == group)
+    }
+  }
+
   cutoff = @cutoff()
   var weights = Map<Group, List<Weight>>()
-  for hash, item in @held {
-    if hash != cutoff?.hash {
+  for at in 0..@held.size {
+    invariant every group, _ in weights {
+      any item in @held.values()[..at] { group_of(item.label) == group }
+    }
+
+    invariant if cutoff is none {
+      every item in @held.values()[..at] { weights.has(group_of(item.label)) }
+    }
+
+    invariant if cutoff is none {
+      every group: Group {
+        (if weights.has(group) { weights[group].sum() } else { 0 })
+          == weight_where(@held.values()[..at], label => group_of(label) == group)
+      }
+    }
+
+    item = @held.value_at(at)
+    if item.hash != cutoff?.hash {
       weights.get_or_insert(group_of(item.label), []).push(item.weight)
     }
   }
