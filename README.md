@@ -63,12 +63,13 @@ These hold for every stream, capacity and seed. The claims are in proved.stet an
 - Repeating an item at a lower weight, or at the same weight and label, changes nothing, even if the item had been dropped.
 - Merging, in any order or grouping, gives a sketch that's equal to that of the combined stream. It's refused only for another seed or a smaller capacity, and then changes nothing.
 - `total`, `total_where` and `totals_by` are labeled exact just when the distinct items that weigh anything fit, and are then the true totals. An exact breakdown has every group that has an item, and no breakdown has any other.
+- A saved sketch reads back equal, and is still the sketch of its stream. A file is refused if its checksum doesn't match, or if no sketch could hold its items.
 - Every call ends without a panic, unless memory runs out. That includes reading any bytes or JSON as a sketch.
 
 ## What's only tested
 - The estimates' values are compared with a plain model that sees the whole stream, and their bias and standard errors are measured over thousands of seeds. The proofs hold for any consistent priority, so they don't show that this one gives good estimates.
 - Equal sketches give the same estimates, to the last bit.
 - A breakdown is in order, and its estimates agree with `total_where`'s. `items` agrees with the model.
-- A saved sketch reads back equal, and items that no sketch could hold are refused. Fixed files from each release are read and merged, and damaged ones are refused.
+- Fixed files from each release are read and merged, and damaged ones are refused.
 
 A negative weight or a capacity below 1 is the caller's mistake, which is checked at run time and panics at the call.

@@ -4,8 +4,8 @@
 import bytes { Bytes }
 import json { Json }
 import ./uniqueweight {
-  Capacity, Item, Sketch, Total, exact_when_items_fit, is_distinct_items_of, is_repeat_of,
-  sketch_is_unique, weight_where,
+  Capacity, Item, SavedSketch, Sketch, Total, exact_when_items_fit, is_distinct_items_of,
+  is_repeat_of, items_stand_for_stream, sketch_is_unique, weight_where,
 }
 
 pub type Arrival = Item<Text>
@@ -118,6 +118,23 @@ pub fn breakdown_of(
 }
 
 fn group_in(groups: Map<Text, Int>, label: Text) -> Int { groups.get(label) else 0 }
+
+// A sketch that's read back is still the sketch of its stream, so the claims above hold for it too.
+// A format writes a sketch's stand-in, and these make the same two calls that it does.
+pub fn read_back(sketch: Sketch<Text>, stream: [Arrival], is_json: Bool) -> Sketch<Text>? {
+  proved require sketch.is_sketch_of(stream)
+  claim result is some(loaded) and loaded == sketch and loaded.is_sketch_of(stream)
+
+  saved = try if is_json {
+    json.try_decode<SavedSketch<Text>>(json.encode(sketch.stand_in()))
+  } else {
+    bytes.try_decode<SavedSketch<Text>>(bytes.encode(sketch.stand_in()))
+  }
+
+  loaded = try Sketch<Text>.from_stand_in(saved)
+  proof items_stand_for_stream(sketch, loaded, sketch.items(), stream)
+  loaded
+}
 
 // A label of a caller's own.
 pub data Source is Json, Bytes { host: Text, volume: Int }

@@ -78,6 +78,17 @@ pub Sketch<Label> is StandIn {
   }
 
   fn from_stand_in(take saved: SavedSketch<Label>) -> Sketch<Label>? {
+    spec given = old saved
+    spec is_intact = given.checksum is none
+      or given.checksum == checksum_of(given.capacity, given.seed, given.items)
+
+    claim (result is not none) == (is_intact and could_be_held(given.items, given.capacity))
+    claim if result is some(sketch) {
+      sketch.capacity == given.capacity
+        and sketch.seed == given.seed
+        and sketch.is_sketch_of(given.items)
+    }
+
     // Most damage would give a valid sketch of some other stream, which may even look exact.
     if saved.checksum is some(checksum)
         and checksum != checksum_of(saved.capacity, saved.seed, saved.items) {
@@ -85,7 +96,13 @@ pub Sketch<Label> is StandIn {
     }
 
     var sketch = Sketch<Label>.new(saved.capacity, saved.seed)
-    for item in saved.items { sketch.add(item.hash, item.weight, item.label) }
+    for at, item in saved.items {
+      invariant sketch.is_sketch_of(saved.items[..at])
+
+      sketch.add(item.hash, item.weight, item.label)
+    }
+
+    proof holds_all_that_could_be_held(sketch, saved.items)
 
     // No sketch writes an item that wouldn't be held. Skipping one could make an estimate look
     // exact.
@@ -259,6 +276,9 @@ pub fn Sketch.totals_by<Label, Group: Key + Ordered + Copy + Owned>(
 
 // Returns the items that the sketch holds, in order of hash. There are at most capacity + 1.
 pub fn Sketch.items(self) -> List<Item<Label>> {
+  claim is_permutation(result, @held.values())
+  claim every at in 1..result.size { result[at - 1].hash < result[at].hash }
+
   var items = @held.values()
   items.sort_by(item => item.hash)
   items
@@ -336,6 +356,13 @@ pub spec fn is_distinct_items_of<Label: Ordered>(
     and every arrival in stream {
       arrival.weight == 0 or any item in items { is_repeat_of(arrival, item) }
     }
+}
+
+// A sketch of this capacity could hold all of these items at once.
+pub spec fn could_be_held<Label>(items: [Item<Label>], capacity: Capacity) -> Bool {
+  items.size <= capacity + 1
+    and items.all_distinct(item => item.hash)
+    and every item in items { item.weight > 0 }
 }
 
 pub spec fn weight_where<Label>(items: [Item<Label>], matches: fn(Label) -> Bool) -> Int {

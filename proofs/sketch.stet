@@ -233,3 +233,29 @@ pub proof fn exact_when_items_fit<Label: Key + Ordered + Copy + Owned>(
     pigeonhole(items, item => item, sketch.held.values())
   }
 }
+
+// Counting what a sketch kept of a list tells whether it could hold all of that list.
+proof fn holds_all_that_could_be_held<Label: Key + Ordered + Copy + Owned>(
+  sketch: Sketch<Label>,
+  items: [Item<Label>],
+) {
+  require sketch.is_sketch_of(items)
+  claim (sketch.held.size == items.size) == could_be_held(items, sketch.capacity)
+
+  if could_be_held(items, sketch.capacity) { exact_when_items_fit(sketch, items, items) }
+  if sketch.held.size == items.size { pigeonhole(sketch.held.values(), item => item, items) }
+}
+
+// A sketch's own items stand for its whole stream.
+pub proof fn items_stand_for_stream<Label: Key + Ordered + Copy + Owned>(
+  sketch: Sketch<Label>,
+  loaded: Sketch<Label>,
+  items: [Item<Label>],
+  stream: [Item<Label>],
+) {
+  require sketch.is_sketch_of(stream), is_permutation(items, sketch.held.values())
+  require loaded.seed == sketch.seed, loaded.capacity == sketch.capacity, loaded.is_sketch_of(items)
+  claim loaded == sketch and loaded.is_sketch_of(stream)
+
+  sketch_is_unique(loaded, sketch, items)
+}
