@@ -28,4 +28,5 @@ test "the greatest weights are told apart, though floats can't" {
 test "an item's noise is the same in every release" {
   expect noise_for(0, 0) == 0x4821_8226_ff3c_d4bf
   expect noise_for(12345, 7) == 0x149_7277_65b6_e0ba
+  expect noise_for(u64.max_value(), u64.max_value()) == 0x4650_bc0e_b331_2e23
 }

@@ -68,6 +68,13 @@ pub fn merge_matches_combined(
   merged == direct
 }
 
+// The claims here compare sketches by `==`, so that mustn't overlook anything.
+pub proof fn equal_sketches_hold_the_same(a: Sketch<Text>, b: Sketch<Text>, item: Arrival) {
+  claim if a == b {
+    a.capacity == b.capacity and a.seed == b.seed and a.holds(item) == b.holds(item)
+  }
+}
+
 // Totals are called exact just when the distinct items fit, and then each counts once. Any
 // condition on the labels that occur can be written as a set of them.
 pub fn totals_of(

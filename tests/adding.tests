@@ -75,4 +75,6 @@ test "sketches that differ in a setting or an item aren't equal" {
   sketch = sketch_of([item], 4)
   expect sketch != sketch_of([item], 5) and sketch != sketch_of([item], 4, seed: 1)
   expect sketch != sketch_of([Item { ..item, label: 4 }], 4)
+  expect sketch != sketch_of([Item { ..item, weight: 4 }], 4)
+  expect sketch != sketch_of([Item { ..item, hash: 4 }], 4)
 }

@@ -7,6 +7,7 @@ import uniqueweight { Sketch }
 import ./model { Arrival, SmallCapacity, items_of, sketch_of }
 
 type Format = json | bytes
+type Field = capacity | seed | hash | weight
 
 fn Format.write(self, sketch: Sketch<u8>) -> List<u8> {
   match self {
@@ -76,6 +77,25 @@ test "nor does a flipped bit, or a run of bytes that's lost" (
     end = at + 1 + Sim.below(saved.size - at)
     expect_refused_or_same(format, saved[..at] + saved[end..], sketch)
   }
+}
+
+test "the checksum covers the high bits of a large sketch's numbers, up to its last item" {
+  var sketch = Sketch<u8>.new(300)
+  for hash in 0..1000 { sketch.add(u64(hash), 1000, 1) }
+
+  var saved = sketch.stand_in()
+  expect Sketch<u8>.from_stand_in(saved) == sketch
+
+  // A capacity or a weight has only 63 bits.
+  bit = each(0..63)
+  match each(Field.all) {
+    :capacity => saved.capacity ^= 1 << bit
+    :seed => saved.seed ^= u64(2) << bit
+    :hash => saved.items[300].hash ^= u64(2) << bit
+    :weight => saved.items[300].weight ^= 1 << bit
+  }
+
+  expect Sketch<u8>.from_stand_in(saved) is none
 }
 
 test "a file that's cut short is refused" {

@@ -60,6 +60,7 @@ fn expect_totals_of_model(stream: [Item<u8>], capacity: Int, seed: u64) {
     } else {
       expected = expected_estimate(stream, capacity, seed, label => wanted == 4 or label == wanted)
       expect total is :estimated(estimate)
+        and total.value() == estimate.weight
         and is_close(estimate.weight, expected.weight)
         and is_close(estimate.standard_error, expected.standard_error)
         and estimate.standard_error > 0.0
