@@ -43,7 +43,7 @@ This is priority sampling. An item's priority is its weight divided by a fractio
 
 The overall total's standard error is at most about 1 / √capacity of it, whatever the weights: 3% at a capacity of 1,000, and 1% at 10,000. A condition that covers little of the weight is rougher, so look at its `standard_error` and `sample_size`. Someone who knows the seed and chooses the hashes can skew an estimate.
 
-On 100 million arrivals, test/long_streams.stet took 10 to 30 ns for each at a capacity of 1,000, and 15 to 120 ns at 100,000, in 15 MB. A total looks at every item that's held.
+On 100 million arrivals, test/long_streams.stet took 10 to 30 ns for each at a capacity of 1,000, and 15 to 120 ns at 100,000, where a sketch takes about 15 MB. A total looks at every item that's held.
 
 ## Demo
 demo/main.stet sketches a month of backups from three hosts, whose true total is 11070 MB. `stet build demo/main.stet -o tmp/demo && tmp/demo` prints:

@@ -1,6 +1,8 @@
-// Times long streams, and fails if an estimate is far from the known total.
+// Times long streams, and fails if an estimate is far from the known total, or if a sketch of
+// that size changes on its way through a file and a merge.
 // An argument changes the number of arrivals in each stream.
 
+import bytes
 import splitmix
 import uniqueweight { Sketch }
 
@@ -10,6 +12,7 @@ type Stream = distinct | repeated | rising | growing
 
 data Usage {}
 data FarOff { stream: Stream, capacity: Int }
+data Changed { stream: Stream, capacity: Int }
 
 Usage is Shown {
   fn text(self) -> LogLine { "give the number of arrivals, which has to be at least 1" }
@@ -22,6 +25,14 @@ fn block_size(hash: Int) -> Int { 1 + Int(splitmix.mix(u64(hash)) % 65_536) }
 fn arrival(stream: Stream, at: Int, item_count: Int) -> (u64, Int) {
   hash = at % item_count
   (u64(hash), if stream is :distinct | :repeated { block_size(hash) } else { at + 1 })
+}
+
+// Sends a sketch to another machine, which merges it into an empty one and breaks it down.
+fn survives_sharing(sketch: Sketch<Text>) -> Bool {
+  received = bytes.try_decode<Sketch<Text>>(bytes.encode(sketch)) else return false
+  var merged = Sketch<Text>.new(sketch.capacity)
+  merged.merge(received)
+  merged == sketch and merged.totals_by(label => label).values() == [sketch.total()]
 }
 
 fn run(stream: Stream, capacity: Int, arrivals: Int) {
@@ -43,6 +54,7 @@ fn run(stream: Stream, capacity: Int, arrivals: Int) {
   )
 
   if error.abs() > 4.0 / F64(capacity).sqrt() { fail FarOff { stream, capacity } }
+  if not survives_sharing(sketch) { fail Changed { stream, capacity } }
 }
 
 fn main() {
