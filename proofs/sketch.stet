@@ -55,6 +55,7 @@ proof fn reordering_keeps_queue<Label>(
   require has_entry_for_each(before, held, seed), is_permutation(after, before)
   claim has_entry_for_each(after, held, seed)
 
+  // The hashes are still distinct in their new order.
   permutation_distinct(after, before, entry => entry.hash)
 }
 
@@ -96,12 +97,16 @@ proof fn front_is_lowest<Label: Key + Ordered + Copy + Owned>(sketch: Sketch<Lab
     // The queue has as many hashes as there are items, so it has every item's.
     pigeonhole(queue, entry => entry.hash, sketch.held.keys())
     orders_a_heap(queue)
+
+    // No entry is below the front.
     heap_root_is_minimum(queue, is_below)
     lowest = sketch.held[queue[0].hash]
     prove every entry in queue {
       not ranks_below(sketch.held[entry.hash], lowest, sketch.seed)
     } by {
       current = Priority.of(entry.hash, sketch.held[entry.hash].weight, sketch.seed)
+
+      // An entry can only understate its item's weight.
       priority.rises_with_weight(current, entry)
 
       // The item is no lower than its entry, which is no lower than the front.
