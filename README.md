@@ -58,18 +58,26 @@ demo/main.stet sketches a month of backups from three hosts, whose true total is
     without photos: 472 ± 51 MB
 
 ## What's proved
-These hold for every stream, capacity and seed. The claims are in proved.stet and uniqueweight.stet, and are checked with Text labels.
-- A sketch never holds more than `capacity` + 1 items, and each is a real arrival, held once, at its item's greatest weight.
+These hold for every stream, capacity and seed. The claims are in proved.stet and uniqueweight.stet.
+- A sketch never holds more than `capacity` + 1 items, and each is a real arrival, held once, at its item's greatest weight. `items` lists just those, in order of hash.
 - Repeating an item at a lower weight, or at the same weight and label, changes nothing, even if the item had been dropped.
 - Merging, in any order or grouping, gives a sketch that's equal to that of the combined stream. It's refused only for another seed or a smaller capacity, and then changes nothing.
 - `total`, `total_where` and `totals_by` are labeled exact just when the distinct items that weigh anything fit, and are then the true totals. An exact breakdown has every group that has an item, and no breakdown has any other.
-- A saved sketch reads back equal, and is still the sketch of its stream. A file is refused if its checksum doesn't match, or if no sketch could hold its items.
-- Every call ends without a panic, unless memory runs out. That includes reading any bytes or JSON as a sketch.
+- A sketch's saved form reads back from JSON or bytes, and gives an equal sketch that's still the sketch of its stream. A saved form is refused just when it has a checksum that doesn't match, or items that no sketch could hold.
+- Each call in the table above ends without a panic, unless memory runs out. So do printing a total, saving a sketch, and reading any JSON or bytes as one.
+
+Where the proofs stop:
+- They're for Text labels, and the last is also for one record. They don't cover your own type of label, or a panic in a function that you pass in. Your program doesn't have to repeat them.
+- They hold for any consistent priority, so they don't show that this one gives good estimates.
+- The proof of reading back makes the conversions to and from the saved form itself. That `encode` and `try_decode` make them in the same way for a Sketch is only tested.
+- They don't show that damage changes the checksum.
 
 ## What's only tested
-- The estimates' values are compared with a plain model that sees the whole stream, and their bias and standard errors are measured over thousands of seeds. The proofs hold for any consistent priority, so they don't show that this one gives good estimates.
+- Estimates, their standard errors and their sample sizes are compared with a plain model that sees the whole stream. Their bias and spread are measured over thousands of seeds.
 - Equal sketches give the same estimates, to the last bit.
-- A breakdown is in order, and its estimates agree with `total_where`'s. `items` agrees with the model.
-- Fixed files from each release are read and merged, and damaged ones are refused.
+- A breakdown is in order, and its estimates agree with those of `total_where`.
+- Fixed files from each release are read and merged, and priorities stay as they were.
+- A file with a checksum is refused, or keeps all but its labels, after a byte is changed or a run of bytes is lost. That's no defense against someone who forges one.
+- A separate program with record and tuple labels can be released.
 
 A negative weight or a capacity below 1 is the caller's mistake, which is checked at run time and panics at the call.
