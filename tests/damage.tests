@@ -47,9 +47,7 @@ test "a capacity that has grown doesn't make an estimate look exact" {
   expect json.decode<Sketch<u8>>(damaged) fails json.Error { .. }
 }
 
-test "no change to one byte gives another total" {
-  format = each(Format.all)
-  sketch = sketch_of_blocks(each(0, 3, 1000))
+fn try_every_changed_byte(format: Format, sketch: Sketch<u8>) {
   saved = format.write(sketch)
   for at in 0..saved.size {
     var damaged = copy saved
@@ -58,6 +56,20 @@ test "no change to one byte gives another total" {
       expect_refused_or_same(format, damaged, sketch)
     }
   }
+}
+
+test "no change to one byte gives another total" {
+  try_every_changed_byte(each(Format.all), sketch_of_blocks(each(0, 3, 1000)))
+}
+
+// In bytes, 0xe0 stands for none. A capacity that takes up the checksum's other bytes leaves that
+// one in the checksum's place.
+test "nor does it when the checksum's last byte looks like no checksum" {
+  var sketch = Sketch<u8>.new(3)
+  for hash in 0..100 { sketch.add(u64(hash), 475, 1) }
+  expect sketch.stand_in().checksum is some(checksum) and checksum.le_bytes()[7] == 0xe0
+
+  try_every_changed_byte(:bytes, sketch)
 }
 
 test "nor does a flipped bit, or a run of bytes that's lost" (
