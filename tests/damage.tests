@@ -58,6 +58,15 @@ fn try_every_changed_byte(format: Format, sketch: Sketch<u8>) {
   }
 }
 
+fn try_every_lost_run(format: Format, sketch: Sketch<u8>) {
+  saved = format.write(sketch)
+  for end in 1..=saved.size {
+    for at in 0..end {
+      expect_refused_or_same(format, saved[..at] + saved[end..], sketch)
+    }
+  }
+}
+
 test "no change to one byte gives another total" {
   try_every_changed_byte(each(Format.all), sketch_of_blocks(each(0, 3, 1000)))
 }
@@ -70,6 +79,32 @@ test "nor does it when the checksum's last byte looks like no checksum" {
   expect sketch.stand_in().checksum is some(checksum) and checksum.le_bytes()[7] == 0xe0
 
   try_every_changed_byte(:bytes, sketch)
+}
+
+// Damage can make a reader take a checksum's bytes for something else, so what happens depends on
+// what they are. Between them, these small sketches have every value at each of the eight places.
+fn sketches_with_every_checksum_byte() -> List<Sketch<u8>> {
+  var sketches = List<Sketch<u8>>(), seen = Set<(Int, u8)>(), weight = 0
+  while seen.size < 8 * 256 {
+    weight += 1
+    var sketch = Sketch<u8>.new(1)
+    for hash in 0..3 { sketch.add(u64(hash), weight, 1) }
+
+    checksum = sketch.stand_in().checksum else panic("it should be saved with a checksum")
+    seen_before = seen.size
+    for at, byte in checksum.le_bytes() { seen.add((at, byte)) }
+    if seen.size > seen_before { sketches.push(sketch) }
+  }
+
+  sketches
+}
+
+test "whatever bytes the checksum has, no changed byte or lost run gives another total" {
+  set_time_limit(120s)
+  for sketch in sketches_with_every_checksum_byte() {
+    try_every_changed_byte(:bytes, sketch)
+    try_every_lost_run(:bytes, sketch)
+  }
 }
 
 test "nor does a flipped bit, or a run of bytes that's lost" (
