@@ -34,7 +34,7 @@ fn main() {
 
 To save a sketch or send it to another machine, use `json.encode` and `json.decode<Sketch<Text>>`, or `bytes.encode` and `bytes.try_decode<Sketch<Text>>`. A checksum covers the capacity, the seed and each hash and weight, so a damaged file is refused rather than given another overall total. It doesn't cover labels, whose type you may change, so a damaged label can move an item to another group.
 
-The first release wrote no checksum. Its files are still read, but damage to one can go unnoticed until it has been saved again. It can read today's JSON but not today's bytes, so upgrade the machines that read sketches first. If your program saved sketches with it, `stet check` will say that they may not be read as they were. They are, so run the `stet accept` command that it prints, with the words that end in `:same`.
+Files from earlier releases are still read, but aren't fully protected until they've been saved again. The first wrote no checksum, and the second wrote one that a damaged byte can, rarely, switch off. Those releases can read today's JSON but not today's bytes, so upgrade the machines that read sketches first. If your program saved sketches with one, `stet check` will say that they may not be read as they were. They are, so run the `stet accept` command that it prints, with the words that end in `:same`.
 
 **The hash alone identifies an item.** Use a 64-bit hash such as `xxh.xxh64`, the first eight bytes of a longer one, or a plain id. An item has one label: that of its heaviest arrival, or in a tie the one that sorts first. So a block that two hosts share counts for only one of them in a breakdown by host. To find how much each holds, keep a sketch for each, as the demo does.
 
@@ -77,7 +77,7 @@ Where the proofs stop:
 - Equal sketches give the same estimates, to the last bit.
 - A breakdown is in order, and its estimates agree with those of `total_where`.
 - Fixed files from each release are read and merged, and priorities stay as they were.
-- A file with a checksum is refused, or keeps all but its labels, after a byte is changed or a run of bytes is lost. That's no defense against someone who forges one.
+- A file that this release wrote is refused, or keeps all but its labels, after a byte is changed or a run of bytes is lost. That's no defense against someone who forges one.
 - A separate program with record and tuple labels can be released.
 
 A negative weight or a capacity below 1 is the caller's mistake, which is checked at run time and panics at the call.

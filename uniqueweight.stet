@@ -56,13 +56,21 @@ pub Sketch<Label> is Equal {
 }
 
 // What a format such as JSON writes for a sketch. Equal sketches are written alike. The first
-// release wrote no checksum, and its files still have to be read.
+// release wrote no checksum, and the second no copy of it, and their files still have to be read.
+//
+// One damaged byte can turn `checksum` into none, but it would take all eight to turn the copy into
+// `no_copy`. Both stay, since an importer that stores sketches can't upgrade if a field's type
+// changes.
 pub data SavedSketch<Label> {
   capacity: Capacity,
   seed: u64,
   items: List<Item<Label>>,
   checksum: u64? = none,
+  checksum_copy: u64 = no_copy,
 }
+
+// This is "no copy!" in ASCII. Damage could easily leave a number such as 0.
+const no_copy: u64 = 0x6e6f_2063_6f70_7921
 
 pub SavedSketch<Label: Json> is Json
 pub SavedSketch<Label: Bytes<For>> is Bytes
@@ -74,13 +82,14 @@ pub Sketch<Label> is StandIn {
   fn stand_in(self) -> SavedSketch<Label> {
     items = @items()
     checksum = checksum_of(@capacity, @seed, items)
-    SavedSketch { capacity: @capacity, seed: @seed, items, checksum }
+    SavedSketch { capacity: @capacity, seed: @seed, items, checksum, checksum_copy: checksum }
   }
 
   fn from_stand_in(take saved: SavedSketch<Label>) -> Sketch<Label>? {
     spec given = old saved
-    spec is_intact = given.checksum is none
-      or given.checksum == checksum_of(given.capacity, given.seed, given.items)
+    spec expected = checksum_of(given.capacity, given.seed, given.items)
+    spec is_intact = (given.checksum is none or given.checksum == expected)
+      and (given.checksum_copy == no_copy or given.checksum_copy == expected)
 
     claim (result is not none) == (is_intact and could_be_held(given.items, given.capacity))
     claim if result is some(sketch) {
@@ -90,10 +99,9 @@ pub Sketch<Label> is StandIn {
     }
 
     // Most damage would give a valid sketch of some other stream, which may even look exact.
-    if saved.checksum is some(checksum)
-        and checksum != checksum_of(saved.capacity, saved.seed, saved.items) {
-      return none
-    }
+    checksum = checksum_of(saved.capacity, saved.seed, saved.items)
+    if saved.checksum is some(written) and written != checksum { return none }
+    if saved.checksum_copy != no_copy and saved.checksum_copy != checksum { return none }
 
     var sketch = Sketch<Label>.new(saved.capacity, saved.seed)
     for at, item in saved.items {

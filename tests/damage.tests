@@ -145,6 +145,21 @@ test "the checksum covers the high bits of a large sketch's numbers, up to its l
   expect Sketch<u8>.from_stand_in(saved) is none
 }
 
+test "either checksum is enough to refuse a file" {
+  var saved = sketch_of_blocks(1000).stand_in()
+  saved.capacity += 2
+  lost = each("checksum", "checksum_copy")
+  expect json.try_decode<Sketch<u8>>(json.encode(saved).replace("\"{lost}\"", `"lost"`)) is none
+}
+
+test "checksums that were wiped aren't taken for missing ones" {
+  var saved = sketch_of_blocks(1000).stand_in()
+  saved.capacity += 2
+  saved.checksum = none
+  saved.checksum_copy = if each(true, false) { u64(each(0..256)) } else { u64.max_value() }
+  expect Format.bytes.read(bytes.encode(saved)) is none
+}
+
 test "a file that's cut short is refused" {
   format = each(Format.all)
   saved = format.write(sketch_of_blocks(1000))

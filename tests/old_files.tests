@@ -39,6 +39,7 @@ const first_estimated = Sample {
     + "6d61696c1f5fcc48c037af269e19370444636f64651f620986ca0e5397db196a07446d61696c0307",
 }
 
+// The second wrote no copy of its checksum.
 const second_exact = Sample {
   block_count: 2,
   json: `{"capacity":3,"seed":7,"items":[{"hash":0,"weight":1000,"label":"mail"},`
@@ -60,6 +61,28 @@ const second_estimated = Sample {
     + "1f50f89740b44df7a607",
 }
 
+const third_exact = Sample {
+  block_count: 2,
+  json: `{"capacity":3,"seed":7,"items":[{"hash":0,"weight":1000,"label":"mail"},`
+    + `{"hash":1311768467463790321,"weight":1001,"label":"code"}],`
+    + `"checksum":18297023075289428642,"checksum_copy":18297023075289428642}`,
+  hex: "85f60991a587ab49dce9eca20314b919ce6ae10019e803446d61696c1ff1debc9a7856341219e90344636f6465"
+    + "031fa272c0918b15ecfd1fa272c0918b15ecfd07",
+}
+
+const third_estimated = Sample {
+  block_count: 1000,
+  json: `{"capacity":3,"seed":7,"items":[`
+    + `{"hash":5493030457504611757,"weight":1637,"label":"code"},`
+    + `{"hash":9838263505978418330,"weight":1570,"label":"mail"},`
+    + `{"hash":11395988561091677279,"weight":1079,"label":"code"},`
+    + `{"hash":15823207138781956450,"weight":1898,"label":"mail"}],`
+    + `"checksum":12031170366116722768,"checksum_copy":12031170366116722768}`,
+  hex: "85f60991a587ab49dce9eca40314b919ce6ae11fadbdf607192a3b4c19650644636f64651f9a64888888888888"
+    + "192206446d61696c1f5fcc48c037af269e19370444636f64651f620986ca0e5397db196a07446d61696c03"
+    + "1f50f89740b44df7a61f50f89740b44df7a607",
+}
+
 fn Sample.bytes(self) -> List<u8> { codec.from_hex(@hex) else panic("it should be hex") }
 
 // Each test that calls this runs once for each format.
@@ -74,7 +97,8 @@ fn Sample.read(self) -> Sketch<Text> {
 }
 
 test "an old file holds the sketch that its stream gives today" {
-  sample = each(first_exact, first_estimated, second_exact, second_estimated)
+  sample =
+    each(first_exact, first_estimated, second_exact, second_estimated, third_exact, third_estimated)
   expect sample.read() == sketch_of_blocks(0, sample.block_count)
 }
 
@@ -84,7 +108,7 @@ test "an old file gives the total that it always did" {
 }
 
 test "an old file merges with a new sketch, in either direction" {
-  saved = each(first_estimated, second_estimated).read()
+  saved = each(first_estimated, second_estimated, third_estimated).read()
   fresh = sketch_of_blocks(500, 2000)
   var merged = copy saved, reversed = copy fresh
   merged.merge(fresh)
@@ -97,7 +121,7 @@ test "an old file merges with a new sketch, in either direction" {
 }
 
 test "a sketch is written just as the latest samples were" {
-  sample = each(second_exact, second_estimated)
+  sample = each(third_exact, third_estimated)
   sketch = sketch_of_blocks(0, sample.block_count)
   expect json.encode(sketch) == sample.json and bytes.encode(sketch) == sample.bytes()
 }

@@ -15,7 +15,7 @@ test "a sketch is written as its settings, its items and a checksum" {
   expect json.encode(sketch)
     == `{"capacity":5,"seed":9,"items":[`
       + `{"hash":1,"weight":10,"label":7},{"hash":2,"weight":20,"label":0}],`
-      + `"checksum":9865383340904841451}`
+      + `"checksum":9865383340904841451,"checksum_copy":9865383340904841451}`
 }
 
 test "a sketch that's read back carries on as if it had never been saved" (
