@@ -24,6 +24,7 @@ test "the greatest weights don't overflow" {
   var sketch = Sketch<u8>.new(3)
   for hash in 0..3 { sketch.add(u64(hash), Int.max_value(), 0) }
   expect sketch.total() == :exact(3 * i128(Int.max_value()))
+  expect "{sketch.total()}" == "exactly 27670116110564327421"
 
   for hash in 3..1000 { sketch.add(u64(hash), Int.max_value(), 0) }
   expect sketch.total() is :estimated(estimate) and estimate.standard_error.is_finite()
