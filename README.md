@@ -25,14 +25,14 @@ fn main() {
 | Call | What it does |
 |-|-|
 | `Sketch<Label>.new(capacity, seed = 0)` | Makes an empty sketch. A label can be a Text, an integer, a tuple, or a record that `is Ordered`. |
-| `add(hash, weight, label)` | Records an arrival. The hash is a u64, and the weight is an Int from 0 up. |
+| `add(hash, weight, label)` | Records an arrival. The hash is a u64, and the weight is an Int from 0 up. An arrival that weighs 0 is ignored. |
 | `merge(other)` | Takes in another stream's sketch. It fails, and changes nothing, if that has another seed or a smaller capacity. |
 | `total()` | Returns `:exact(weight)` while every distinct item fits, and after that `:estimated(estimate)`, which has a `weight`, a `standard_error` and a `sample_size`. `.value()` gives either as a float. |
 | `total_where(matches)` | The same, for the items whose labels pass a test. |
 | `totals_by(group_of)` | Returns a Map with a total for each group of labels in the sample. A light group may be missing from an estimate. |
 | `is_exact()`, `items()`, `==` | Say whether everything has fit, list the items that are held, and compare two sketches. |
 
-To save a sketch or send it to another machine, use `json.encode` and `json.decode<Sketch<Text>>`, or `bytes.encode` and `bytes.try_decode<Sketch<Text>>`. A checksum covers the capacity, the seed and each hash and weight, so a damaged file is refused rather than given another overall total. It doesn't cover labels, whose type you may change, so a damaged label can move an item to another group.
+To save a sketch or send it to another machine, use `json.encode` and `json.decode<Sketch<Text>>`, or `bytes.encode` and `bytes.try_decode<Sketch<Text>>`. A checksum covers the capacity, the seed and each hash and weight, so a damaged file is refused rather than given another overall total. It doesn't cover labels, whose type you may change, so a damaged label can move an item to another group, even in a breakdown that's labeled exact.
 
 Files from earlier releases are still read, but aren't fully protected until they've been saved again. The first wrote no checksum, and the second wrote one that a damaged byte can, rarely, switch off. Those releases can read today's JSON but not today's bytes, so upgrade the machines that read sketches first. If your program saved sketches with one, `stet check` will say that they may not be read as they were. They are, so run the `stet accept` command that it prints, with the words that end in `:same`.
 
@@ -41,7 +41,7 @@ Files from earlier releases are still read, but aren't fully protected until the
 ## Accuracy and speed
 This is priority sampling. An item's priority is its weight divided by a fraction that comes from its hash and the seed. The sketch keeps the `capacity` highest, and one more as the cutoff, and counts each kept item as its weight divided by its chance of beating that cutoff.
 
-The overall total's standard error is at most about 1 / √capacity of it, whatever the weights: 3% at a capacity of 1,000, and 1% at 10,000. A condition that covers little of the weight is rougher, so look at its `standard_error` and `sample_size`. Someone who knows the seed and chooses the hashes can skew an estimate.
+The overall total's standard error is at most 1 / √(capacity − 1) of it, whatever the weights: about 3% at a capacity of 1,000, and 1% at 10,000. At a capacity of 1 it has no bound. A condition that covers little of the weight is rougher, so look at its `standard_error` and `sample_size`. An estimate is a float, so it's rounded to about 16 digits, which its standard error doesn't count. Someone who knows the seed and chooses the hashes can skew an estimate.
 
 On 100 million arrivals, test/long_streams.stet took 10 to 30 ns for each at a capacity of 1,000, and 15 to 120 ns at 100,000, where a sketch takes about 15 MB. A total looks at every item that's held.
 
@@ -60,24 +60,25 @@ demo/main.stet sketches a month of backups from three hosts, whose true total is
 ## What's proved
 These hold for every stream, capacity and seed. The claims are in proved.stet and uniqueweight.stet.
 - A sketch never holds more than `capacity` + 1 items, and each is a real arrival, held once, at its item's greatest weight. `items` lists just those, in order of hash.
-- Repeating an item at a lower weight, or at the same weight and label, changes nothing, even if the item had been dropped.
+- Repeating an item at a lower weight, or at the same weight and label, changes nothing, even if the item had been dropped. At the same weight, a label that sorts earlier takes the item over.
 - Merging, in any order or grouping, gives a sketch that's equal to that of the combined stream. It's refused only for another seed or a smaller capacity, and then changes nothing.
-- `total`, `total_where` and `totals_by` are labeled exact just when the distinct items that weigh anything fit, and are then the true totals. An exact breakdown has every group that has an item, and no breakdown has any other.
+- `total`, `total_where` and `totals_by` are labeled exact just when the distinct items that weigh anything fit, and are then the true totals. An exact breakdown has every group that has such an item, and no breakdown has any other.
 - A sketch's saved form reads back from JSON or bytes, and gives an equal sketch that's still the sketch of its stream. A saved form is refused just when it has a checksum that doesn't match, or items that no sketch could hold.
 - Each call in the table above ends without a panic, unless memory runs out. So do printing a total, saving a sketch, and reading any JSON or bytes as one.
 
 Where the proofs stop:
-- They're for Text labels, and the last is also for one record. They don't cover your own type of label, or a panic in a function that you pass in. Your program doesn't have to repeat them.
+- They're for Text labels, and the last is also for one record. They don't cover your own type of label, or a panic in a function that you pass in. Your program doesn't have to repeat them, but nor can it use them: one that says `must not panic` can't add, merge or read a sketch. `must only panic explicitly` works.
 - They hold for any consistent priority, so they don't show that this one gives good estimates.
 - The proof of reading back makes the conversions to and from the saved form itself. That `encode` and `try_decode` make them in the same way for a Sketch is only tested.
-- They don't show that damage changes the checksum.
+- They don't show that a checksum is written, or that it catches damage.
+- They're about the Total that's returned, and not what it prints or what `.value()` gives.
 
 ## What's only tested
 - Estimates, their standard errors and their sample sizes are compared with a plain model that sees the whole stream. Their bias and spread are measured over thousands of seeds.
 - Equal sketches give the same estimates, to the last bit.
 - A breakdown is in order, and its estimates agree with those of `total_where`.
 - Fixed files from each release are read and merged, and priorities stay as they were.
-- A file that this release wrote is refused, or keeps all but its labels, after a byte is changed or a run of bytes is lost. That's no defense against someone who forges one.
+- A file that this release wrote is refused, or keeps all but its labels, after a byte is changed or a run of bytes is lost. That's no defense against someone who forges one, and a file that has lost both of its checksum fields is taken for an old one.
 - A separate program with record and tuple labels can be released.
 
 A negative weight or a capacity below 1 is the caller's mistake, which is checked at run time and panics at the call.
