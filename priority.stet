@@ -40,6 +40,14 @@ pub fn Priority.is_reached_by(self, weight: Weight) -> Bool {
   i128(weight) * @draw() >= i128(@weight) * draw_count
 }
 
+// The least whole weight that's more than the priority's value.
+pub fn Priority.next_weight(self) -> i128 { i128(@weight) * draw_count / @draw() + 1 }
+
+// How much more it is, which is at most 1.
+pub fn Priority.gap_to_next_weight(self) -> F64 {
+  F64(@draw() - i128(@weight) * draw_count % @draw()) / F64(@draw())
+}
+
 // With these laws, the priorities of different items are in one strict order.
 
 pub proof fn is_transitive(a: Priority, b: Priority, c: Priority) {

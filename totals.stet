@@ -29,30 +29,70 @@ pub Total is Shown {
   }
 }
 
-// Estimates what the kept items with these weights stand for. All of the sums are of integers, so
-// the order of the weights can't affect the answer.
-fn estimate(weights: [Weight], cutoff: Priority) -> Estimate {
-  var heavy_weight: i128 = 0, light_weight: i128 = 0, light_count = 0
-  for weight in weights {
-    if cutoff.is_reached_by(weight) {
-      heavy_weight += weight
-    } else {
-      light_weight += weight
-      light_count += 1
-    }
+// What an item weighs beyond some lesser weight, such as the one that it has in another stream.
+// `beyond` is 0 if the item wasn't sampled at that weight.
+pub data Excess { weight: Weight, beyond: Weight } where beyond < weight
+
+// All that an estimate needs to know of its items. These are integers, so the order of the items
+// can't affect the answer.
+data Sums {
+  sample_size: Int = 0,
+
+  // The estimate is `heavy_weight`, plus the cutoff for each light item, plus the cutoff's gap to
+  // the next whole weight for each excess that crosses it.
+  heavy_weight: i128 = 0,
+  light_count: Int = 0,
+  crossing_count: Int = 0,
+
+  // The variance over the cutoff is the cutoff for each light or crossing item, less this.
+  light_weight: i128 = 0,
+}
+
+fn Sums.add(edit self, weight: Weight, cutoff: Priority) {
+  @sample_size += 1
+  if cutoff.is_reached_by(weight) {
+    @heavy_weight += weight
+  } else {
+    // This adds cutoff * (cutoff - weight) to the variance.
+    @light_weight += weight
+    @light_count += 1
   }
+}
 
+// Adds max(weight, cutoff) - max(beyond, cutoff). Each of those is unbiased, so their difference is
+// too, and it can't be negative.
+fn Sums.add_excess(edit self, excess: Excess, cutoff: Priority) {
+  if excess.beyond == 0 {
+    @add(excess.weight, cutoff)
+  } else if cutoff.is_reached_by(excess.beyond) {
+    @sample_size += 1
+    @heavy_weight += excess.weight - excess.beyond
+  } else if excess.weight >= cutoff.next_weight() {
+    // This adds cutoff * (cutoff - beyond) to the variance. Subtracting the cutoff as a float could
+    // leave less than 0.
+    @sample_size += 1
+    @heavy_weight += excess.weight - cutoff.next_weight()
+    @light_weight += excess.beyond
+    @crossing_count += 1
+  } else {
+    // The two cancel out, but add cutoff * (weight - beyond) to the variance.
+    @light_weight -= excess.weight - excess.beyond
+  }
+}
+
+fn Sums.estimate(self, cutoff: Priority) -> Estimate {
   threshold = cutoff.value()
-  scaled_weight = F64(light_count) * threshold
+  gaps = F64(@crossing_count) * cutoff.gap_to_next_weight()
 
-  // Each light item adds threshold * (threshold - weight). The last term allows for one item that
-  // was missed, since a condition that matched nothing would otherwise look certain to be 0.
-  variance = threshold * (scaled_weight - F64(light_weight) + threshold)
+  // The last term allows for one item that was missed, since a condition that matched nothing would
+  // otherwise look certain to be 0.
+  scaled_weight = F64(@light_count + @crossing_count) * threshold
+  variance = threshold * (scaled_weight - F64(@light_weight) + threshold)
 
   Estimate {
-    weight: F64(heavy_weight) + scaled_weight,
+    weight: F64(@heavy_weight) + gaps + F64(@light_count) * threshold,
     standard_error: variance.sqrt(),
-    sample_size: weights.size,
+    sample_size: @sample_size,
   }
 }
 
@@ -61,9 +101,24 @@ pub fn total_of(weights: [Weight], cutoff: Priority?) -> Total {
   claim (result is :exact(_)) == (cutoff is none)
   claim if result is :exact(total) { total == weights.sum() }
 
-  if cutoff is some(priority) { return :estimated(estimate(weights, priority)) }
+  if cutoff is some(priority) {
+    var sums = Sums {}
+    for weight in weights { sums.add(weight, priority) }
+    return :estimated(sums.estimate(priority))
+  }
 
   var sum: i128 = 0
   for weight in weights { sum += weight }
   :exact(sum)
+}
+
+// The same, for just a part of each item's weight.
+pub fn total_of_excesses(excesses: [Excess], cutoff: Priority?) -> Total {
+  if cutoff is some(priority) {
+    var sums = Sums {}
+    for excess in excesses { sums.add_excess(excess, priority) }
+    return :estimated(sums.estimate(priority))
+  }
+
+  total_of(excesses.map(excess => excess.weight - excess.beyond), none)
 }
