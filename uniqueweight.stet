@@ -6,13 +6,13 @@
 
 pub module
 
-part proofs/sketch
+part comparing, proofs/sketch
 
 import bytes { Bytes }
 import crc
 import json { Json }
 import ./priority { Priority, is_below, noise_for, orders_a_heap }
-import ./totals { total_of }
+import ./totals { Excess, total_of, total_of_excesses }
 
 pub type Weight = priority.Weight
 pub type Total = totals.Total

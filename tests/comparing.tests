@@ -1,0 +1,93 @@
+import uniqueweight { CompareError, Comparison, Item, Sketch, Total, compare }
+import ./model { Arrival, SmallCapacity, items_of, sketch_of }
+
+pub fn labeled(arrivals: [(u64, Int, Str)], capacity: Int = 10) -> Sketch<Text> {
+  var sketch = Sketch<Text>.new(capacity)
+  for (hash, weight, label) in arrivals { sketch.add(hash, weight, label) }
+  sketch
+}
+
+// These are only first, shared, only second and whole.
+pub fn answers<Label: Copy + Owned>(parts: Comparison<Label>) -> List<Total> {
+  [parts.only_first.total(), parts.shared.total(), parts.only_second.total(), parts.whole.total()]
+}
+
+pub fn exactly(weights: [Int]) -> List<Total> { weights.map(weight => Total.exact(weight)) }
+
+fn monday() -> Sketch<Text> {
+  labeled([(1, 4096, "mail"), (2, 500, "code"), (3, 100, "code")], 3)
+}
+
+fn tuesday() -> Sketch<Text> {
+  labeled([(1, 4096, "mail"), (2, 700, "code"), (4, 50, "photos")], 3)
+}
+
+fn oak() -> Sketch<Text> {
+  labeled([(1, 1000, "system"), (2, 30, "mail"), (5, 400, "photos")])
+}
+
+fn elm() -> Sketch<Text> {
+  labeled([(1, 1000, "system"), (3, 200, "mail"), (5, 400, "photos")])
+}
+
+fn ash() -> Sketch<Text> { labeled([(1, 1200, "system"), (4, 7, "mail")]) }
+
+test "exact sketches compare exactly, though their merge is an estimate" {
+  parts = compare([monday()], [tuesday()])
+  expect answers(parts) == exactly([100, 4596, 250, 4946])
+  expect [parts.only_first, parts.shared, parts.only_second, parts.whole].map(
+    portion => portion.total_where(label => label == "code")
+  ) == exactly([100, 500, 200, 800])
+
+  var merged = monday()
+  merged.merge(tuesday())
+  expect not merged.is_exact()
+}
+
+test "a side may have several sketches, or none" {
+  expect answers(compare([oak(), elm()], [ash()])) == exactly([630, 1000, 207, 1837])
+  expect answers(compare([oak()], [])) == exactly([1430, 0, 0, 1430])
+  expect answers(compare<Text>([], [])) == exactly([0, 0, 0, 0])
+  expect answers(compare([oak(), elm()], [oak()])) == exactly([200, 1430, 0, 1630])
+}
+
+test "another seed is refused, even in an empty sketch" {
+  stranger = Sketch<Text>.new(10, seed: 1)
+  expect compare([oak(), elm(), stranger], [ash()]) fails :different_seed
+  expect compare([oak(), elm()], [ash(), stranger]) fails :different_seed
+  expect compare([stranger], [ash()]) fails :different_seed
+  expect compare([], [stranger, ash()]) fails :different_seed
+  expect compare([oak(), stranger], []) fails :different_seed
+  expect compare([stranger], [stranger]) succeeds
+}
+
+expect "{CompareError.different_seed}" == "can't compare sketches that have different seeds"
+
+test "an item has the label of its heaviest arrival on either side" {
+  parts = compare(
+    [labeled([(1, 500, "draft"), (2, 80, "oak")])],
+    [labeled([(1, 700, "final"), (2, 80, "elm")])],
+  )
+
+  expect parts.shared.total_where(label => label == "draft") == :exact(0)
+  expect parts.shared.total_where(label => label == "final") == :exact(500)
+  expect parts.shared.total_where(label => label == "elm") == :exact(80)
+}
+
+test "the greatest weights don't overflow" {
+  first = labeled([(1, Int.max_value(), ""), (2, Int.max_value(), "")])
+  most = 2 * i128(Int.max_value())
+  expect answers(compare([first], [labeled([(1, 1, "")])]))
+    == [:exact(most - 1), :exact(1), :exact(0), :exact(most)]
+}
+
+test "against an empty side, only first is the sketch's own total" (
+  arrivals: List<Arrival>,
+  capacity: SmallCapacity,
+  seed: u64,
+) {
+  sketch = sketch_of(items_of(arrivals), capacity, seed)
+  only_first = compare([sketch], []).only_first
+  expect only_first.total() == sketch.total()
+  expect only_first.total_where(label => label == 1) == sketch.total_where(label => label == 1)
+}
