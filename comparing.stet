@@ -74,6 +74,24 @@ pub fn Portion.total_where(self, matches: fn(Label) -> Bool) -> Total {
   total_of_excesses(excesses, @cutoff)
 }
 
+// A total for each group of labels that adds anything, in ascending order of group.
+pub fn Portion.totals_by<Label, Group: Key + Ordered + Copy + Owned>(
+  self,
+  group_of: fn(Label) -> Group,
+) -> Map<Group, Total> {
+  var excesses = Map<Group, List<Excess>>()
+  for _, piece in @pieces {
+    excesses.get_or_insert(group_of(piece.label), []).push(piece.excess)
+  }
+
+  var totals =
+    Map.of(excesses.keys().sorted(), group => (group, total_of_excesses(excesses[group], @cutoff)))
+
+  // An item that's sampled at two weights below the cutoff adds only to the standard error.
+  totals.retain((_, total) => total is not :estimated(Estimate { sample_size: 0, .. }))
+  totals
+}
+
 fn Portion.add(edit self, item: Item<Label>, weight: Weight, beyond: Weight) {
   if weight > beyond {
     @pieces[item.hash] = Piece { excess: Excess { weight, beyond }, label: item.label }

@@ -39,6 +39,9 @@ test "exact sketches compare exactly, though their merge is an estimate" {
     portion => portion.total_where(label => label == "code")
   ) == exactly([100, 500, 200, 800])
 
+  expect "{parts.only_second.totals_by(label => label).into_list()}"
+    == `[("code", exactly 200), ("photos", exactly 50)]`
+
   var merged = monday()
   merged.merge(tuesday())
   expect not merged.is_exact()
@@ -72,6 +75,10 @@ test "an item has the label of its heaviest arrival on either side" {
   expect parts.shared.total_where(label => label == "draft") == :exact(0)
   expect parts.shared.total_where(label => label == "final") == :exact(500)
   expect parts.shared.total_where(label => label == "elm") == :exact(80)
+  expect "{parts.shared.totals_by(label => label).into_list()}"
+    == `[("elm", exactly 80), ("final", exactly 500)]`
+
+  expect parts.only_first.totals_by(label => label).is_empty()
 }
 
 test "the greatest weights don't overflow" {
@@ -90,4 +97,5 @@ test "against an empty side, only first is the sketch's own total" (
   only_first = compare([sketch], []).only_first
   expect only_first.total() == sketch.total()
   expect only_first.total_where(label => label == 1) == sketch.total_where(label => label == 1)
+  expect only_first.totals_by(label => label) == sketch.totals_by(label => label)
 }

@@ -66,6 +66,7 @@ fn expect_answers_of_model(first: [Stream], second: [Stream], seed: u64) {
   left_out = best_left_out(first + second, seed)
   for answer in Answer.all {
     portion = answer.of(parts)
+    expect_breakdown_of_totals(portion)
     for wanted in 0..=4 {
       total = if wanted == 4 {
         portion.total()
@@ -85,6 +86,13 @@ fn expect_answers_of_model(first: [Stream], second: [Stream], seed: u64) {
       }
     }
   }
+}
+
+// A breakdown has each group that adds anything, in order, with that group's total.
+fn expect_breakdown_of_totals(portion: Portion<u8>) {
+  groups = [u8(0), 1].map(group => (group, portion.total_where(label => label % 2 == group)))
+  expect portion.totals_by(label => label % 2).into_list()
+    == groups.filter(((_, total)) => total.value() > 0.0)
 }
 
 // An item's variance is the square of its estimate, less an unbiased estimate of the square of its
