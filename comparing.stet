@@ -62,6 +62,27 @@ pub fn compare<Label: Key + Ordered + Copy + Owned>(
   parts
 }
 
+// What deleting each sketch's stream alone would free, in order. That's `only_first`, with it on
+// the first side and all the rest on the second, but it takes just one pass over the sketches.
+pub fn freed_by_each<Label: Key + Ordered + Copy + Owned>(
+  sketches: [Sketch<Label>],
+) -> List<Portion<Label>> fails CompareError {
+  if sketches.first() is some(one) and not all_have_seed(sketches, one.seed) {
+    fail :different_seed
+  }
+
+  cutoff = highest_cutoff(sketches, none)
+  var leads = Map<u64, Lead<Label>>()
+  for side, sketch in sketches { add_sample(edit leads, side, sketch, cutoff) }
+
+  var freed = List.filled(sketches.size, Portion<Label> { pieces: Map(), cutoff })
+  for _, lead in leads {
+    freed[lead.side].add(lead.item, lead.item.weight, beyond: lead.runner_up)
+  }
+
+  freed
+}
+
 pub fn Portion.total(self) -> Total { @total_where(_ => true) }
 
 // The same, for the items whose labels match.

@@ -1,4 +1,4 @@
-import uniqueweight { CompareError, Comparison, Item, Sketch, Total, compare }
+import uniqueweight { CompareError, Comparison, Item, Sketch, Total, compare, freed_by_each }
 import ./model { Arrival, SmallCapacity, items_of, sketch_of }
 
 pub fn labeled(arrivals: [(u64, Int, Str)], capacity: Int = 10) -> Sketch<Text> {
@@ -54,6 +54,15 @@ test "a side may have several sketches, or none" {
   expect answers(compare([oak(), elm()], [oak()])) == exactly([200, 1430, 0, 1630])
 }
 
+test "what deleting each would free" {
+  freed = freed_by_each([oak(), elm(), ash()])
+  expect freed.map(portion => portion.total()) == exactly([30, 200, 207])
+  expect freed.map(portion => portion.total_where(label => label == "mail"))
+    == exactly([30, 200, 7])
+  expect freed_by_each([oak(), oak()]).map(portion => portion.total()) == exactly([0, 0])
+  expect freed_by_each<Text>([]).is_empty()
+}
+
 test "another seed is refused, even in an empty sketch" {
   stranger = Sketch<Text>.new(10, seed: 1)
   expect compare([oak(), elm(), stranger], [ash()]) fails :different_seed
@@ -62,6 +71,8 @@ test "another seed is refused, even in an empty sketch" {
   expect compare([], [stranger, ash()]) fails :different_seed
   expect compare([oak(), stranger], []) fails :different_seed
   expect compare([stranger], [stranger]) succeeds
+  expect freed_by_each([oak(), elm(), ash(), stranger]) fails :different_seed
+  expect freed_by_each([stranger, oak()]) fails :different_seed
 }
 
 expect "{CompareError.different_seed}" == "can't compare sketches that have different seeds"

@@ -2,7 +2,7 @@
 // rules that must always hold.
 
 import random
-import uniqueweight { Comparison, Estimate, Item, Portion, Sketch, Total, compare }
+import uniqueweight { Comparison, Estimate, Item, Portion, Sketch, Total, compare, freed_by_each }
 import ./comparing { answers }
 import ./model { Arrival, SmallCapacity, distinct_items, draw, items_of, ranked, sketch_of }
 
@@ -192,4 +192,26 @@ test "order and repeats change nothing, and swapping the sides swaps what's only
   expect all_totals(swapped.only_second) == all_totals(parts.only_first)
   expect all_totals(swapped.shared) == all_totals(parts.shared)
   expect all_totals(swapped.whole) == all_totals(parts.whole)
+}
+
+fn expect_freed_is_only_first(sketches: [Sketch<u8>]) {
+  freed = freed_by_each(sketches)
+  expect freed.size == sketches.size
+  for at, portion in freed {
+    only_first = compare([sketches[at]], sketches[..at] + sketches[at + 1..]).only_first
+    expect all_totals(portion) == all_totals(only_first)
+    expect portion.totals_by(label => label) == only_first.totals_by(label => label)
+  }
+}
+
+test "what each would free is what's only in it" (streams: Side, seed: u64) {
+  expect_freed_is_only_first(sketches_of(streams_of(streams), seed))
+}
+
+test "what each would free is what's only in it, on crowded streams" {
+  var rng = random.new(12)
+  for seed in 0..300 {
+    streams = crowded_streams(edit rng, 1 + seed % 7, if seed % 2 == 0 { 12 } else { 60 })
+    expect_freed_is_only_first(sketches_of(streams, u64(seed)))
+  }
 }
