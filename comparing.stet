@@ -39,10 +39,8 @@ pub fn compare<Label: Key + Ordered + Copy + Owned>(
   first: [Sketch<Label>],
   second: [Sketch<Label>],
 ) -> Comparison<Label> fails CompareError {
-  if (first.first() else second.first()) is some(one) {
-    if not (all_have_seed(first, one.seed) and all_have_seed(second, one.seed)) {
-      fail :different_seed
-    }
+  if (first.first()?.seed else second.first()?.seed) is some(seed) {
+    if not (all_have_seed(first, seed) and all_have_seed(second, seed)) { fail :different_seed }
   }
 
   cutoff = highest_cutoff(second, highest_cutoff(first, none))
