@@ -1,12 +1,13 @@
 // Three hosts each back up 30 nights of blocks, most of which haven't changed since the night
 // before. Their sketches are merged to find how much a shared store that removes duplicates would
-// need.
+// need, and compared to find how much deleting each host from it would free.
 
-import uniqueweight { Sketch, Total }
+import uniqueweight { Sketch, Total, freed_by_each }
 import xxh
 
 const capacity = 2000
 const nights = 30
+const hosts: List<Text> = ["oak", "elm", "ash"]
 
 // Each night adds some new blocks to a folder.
 table Folder | first_blocks: Int | nightly_blocks: Int | block_size: Int {
@@ -40,10 +41,10 @@ fn in_megabytes(total: Total) -> Text {
 }
 
 fn main() {
+  sketches = hosts.map(back_up)
   var store = Sketch<Text>.new(capacity)
-  for host in ["oak", "elm", "ash"] {
-    sketch = back_up(host)
-    Console.print("{host}: {in_megabytes(sketch.total())}")
+  for at, sketch in sketches {
+    Console.print("{hosts[at]}: {in_megabytes(sketch.total())}")
     store.merge(sketch)
   }
 
@@ -53,4 +54,7 @@ fn main() {
   }
 
   Console.print("without photos: {in_megabytes(store.total_where(label => label != "photos"))}")
+  for at, freed in freed_by_each(sketches) {
+    Console.print("deleting {hosts[at]} frees {in_megabytes(freed.total())}")
+  }
 }
