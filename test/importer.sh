@@ -17,7 +17,7 @@ must only panic explicitly
 
 import bytes { Bytes }
 import json { Json }
-import local/uniqueweight { Sketch }
+import local/uniqueweight { Sketch, compare, freed_by_each }
 
 data Source is Json, Bytes { host: Text, folder: Text }
 Source is Ordered
@@ -34,6 +34,12 @@ fn main() {
   pairs.add(1, 5, ("oak", 1))
   pairs.add(2, 7, ("oak", 2))
   Console.print("{pairs.total_where(label => label.1 == 2)}")
+
+  only_oak = compare([oak], [elm]).only_first
+  Console.print("{only_oak.totals_by(source => source.host).into_list()}")
+  for freed in freed_by_each([pairs]) {
+    Console.print("{freed.total_where(label => label.1 == 1)}")
+  }
 }
 END
 
@@ -43,4 +49,6 @@ out/main > printed
 diff - printed <<'END'
 exactly 120, [("elm", exactly 20), ("oak", exactly 100)]
 exactly 7
+[("oak", exactly 100)]
+exactly 5
 END
