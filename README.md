@@ -1,5 +1,5 @@
 # uniqueweight
-A Stet package that estimates the combined weight of the different items in a stream, such as the bytes of unique data in a backup. Each item counts once, at its greatest weight. A sketch holds a fixed number of items, can be merged with others, and can be broken down by conditions that you choose afterward.
+A Stet package that estimates the combined weight of the different items in a stream, such as the bytes of unique data in a backup. Each item counts once, at its greatest weight. A sketch holds a fixed number of items, can be merged or compared with others, and can be broken down by conditions that you choose afterward.
 
 Add it with `stet add DIR local/uniqueweight`, where DIR is this folder.
 
@@ -36,17 +36,62 @@ To save a sketch or send it to another machine, use `json.encode` and `json.deco
 
 Files from earlier releases are still read, but aren't fully protected until they've been saved again. The first wrote no checksum, and the second wrote one that a damaged byte can, rarely, switch off. Those releases can read today's JSON but not today's bytes, so upgrade the machines that read sketches first. If your program saved sketches with one, `stet check` will say that they may not be read as they were. They are, so run the `stet accept` command that it prints, with the words that end in `:same`.
 
-**The hash alone identifies an item.** Use a 64-bit hash such as `xxh.xxh64`, the first eight bytes of a longer one, or a plain id. An item has one label: that of its heaviest arrival, or in a tie the one that sorts first. So a block that two hosts share counts for only one of them in a breakdown by host. To find how much each holds, keep a sketch for each, as the demo does.
+**The hash alone identifies an item.** Use a 64-bit hash such as `xxh.xxh64`, the first eight bytes of a longer one, or a plain id. An item has one label: that of its heaviest arrival, or in a tie the one that sorts first. So a block that two hosts share counts for only one of them in a breakdown by host. To find how much each holds, or what they share, keep a sketch for each, as the demo does.
+
+## Comparing streams
+`compare` says what two sides share and what's only on each. `freed_by_each` says what deleting each stream would free.
+
+```stet
+import local/uniqueweight { Sketch, compare, freed_by_each }
+
+fn main() {
+  var oak = Sketch<Text>.new(1000), elm = Sketch<Text>.new(1000), ash = Sketch<Text>.new(1000)
+  oak.add(0xa1, 4096, "mail")
+  oak.add(0xb2, 500, "code")
+  elm.add(0xa1, 4096, "mail")
+  elm.add(0xb2, 700, "code")  // This is 200 more than oak has.
+  ash.add(0xc3, 50, "photos")
+
+  parts = compare([oak], [elm, ash])
+  Console.print("{parts.shared.total()}")  // exactly 4596
+  for label, total in parts.only_second.totals_by(label => label) {
+    Console.print("{label}: {total}")  // code: exactly 200, and then photos: exactly 50
+  }
+
+  for freed in freed_by_each([oak, elm, ash]) {
+    Console.print("{freed.total()}")  // exactly 0, exactly 200 and exactly 50
+  }
+}
+```
+
+A side is any number of sketches, even none, and stands for their combined stream. An item's weight on a side is its greatest there, or 0 if it's absent.
+
+| Answer | What it counts of each item |
+|-|-|
+| `compare(first, second).shared` | The lesser of its two weights. |
+| `.only_first`, `.only_second` | What it weighs on that side beyond its weight on the other. |
+| `.whole` | The greater of its two weights. The other three add up to this. |
+| `freed_by_each(sketches)[n]` | The same as `only_first`, with sketch n on the first side and all the rest on the second. |
+
+Each answer is a `Portion`, which has `total()`, `total_where(matches)` and `totals_by(group_of)`, as a sketch does. An item has the label of its heaviest arrival in any of the sketches, or in a tie the one that sorts first. A breakdown is in ascending order, and leaves out a group that adds nothing.
+
+The answers are exact just when every sketch is, even if their merge wouldn't be. Otherwise they're all estimates, each with its own standard error and sample size. Capacities may differ, but both calls fail with `CompareError.different_seed` unless all the seeds are the same. Neither changes a sketch.
+
+**When answers are rough.** A comparison samples every stream as thinly as the most thinly sampled one, which is about the one with the most weight for its capacity. An exact sketch never thins it. So thirty hosts of like size each get nearly their own sketch's accuracy, but look at `standard_error` and `sample_size` in these cases:
+- A small stream is beside a huge one. Beside 1 TB at a capacity of 1,000, each sampled block stands for about 1 GB, so a stream of 100 MB will mostly show as 0 ± 1 GB, even if its own sketch is exact. Give the huge stream a greater capacity.
+- The answer is a small part of the streams. A night that adds 3% is about 18% off at a capacity of 1,000. It's the same when many blocks each grow a little.
+
+An estimate of 0 means that the sample had nothing of the kind, and not that there's nothing to lose by deleting.
 
 ## Accuracy and speed
 This is priority sampling. An item's priority is its weight divided by a fraction that comes from its hash and the seed. The sketch keeps the `capacity` highest, and one more as the cutoff, and counts each kept item as its weight divided by its chance of beating that cutoff.
 
 The overall total's standard error is at most 1 / √(capacity − 1) of it, whatever the weights: about 3% at a capacity of 1,000, and 1% at 10,000. At a capacity of 1 it has no bound. A condition that covers little of the weight is rougher, so look at its `standard_error` and `sample_size`. An estimate is a float, so it's rounded to about 16 digits, which its standard error doesn't count. Someone who knows the seed and chooses the hashes can skew an estimate.
 
-On 100 million arrivals, test/long_streams.stet took 10 to 30 ns for each at a capacity of 1,000, and 15 to 120 ns at 100,000, where a sketch takes about 15 MB. A total looks at every item that's held.
+On 100 million arrivals, test/long_streams.stet took 10 to 30 ns for each at a capacity of 1,000, and 15 to 120 ns at 100,000, where a sketch takes about 15 MB. A total looks at every item that's held. So does a comparison, once: `freed_by_each` took about 0.2 s for 365 sketches at a capacity of 10,000.
 
 ## Demo
-demo/main.stet sketches a month of backups from three hosts, whose true total is 11070 MB. `stet build demo/main.stet -o tmp/demo && tmp/demo` prints:
+demo/main.stet sketches a month of backups from three hosts, whose true total is 11070 MB. Deleting any one of them truly frees 3598 MB. `stet build demo/main.stet -o tmp/demo && tmp/demo` prints:
 
     oak: 3869 ± 10 MB
     elm: 3859 ± 9 MB
@@ -56,6 +101,9 @@ demo/main.stet sketches a month of backups from three hosts, whose true total is
       photos: 10389 ± 122 MB
       system: 299 ± 40 MB
     without photos: 472 ± 51 MB
+    deleting oak frees 3602 ± 5 MB
+    deleting elm frees 3593 ± 5 MB
+    deleting ash frees 3591 ± 5 MB
 
 ## What's proved
 These hold for every stream, capacity and seed. The claims are in proved.stet and uniqueweight.stet.
