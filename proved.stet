@@ -4,8 +4,8 @@
 import bytes { Bytes }
 import json { Json }
 import ./uniqueweight {
-  Capacity, Item, SavedSketch, Sketch, Total, exact_when_items_fit, is_distinct_items_of,
-  is_repeat_of, items_stand_for_stream, sketch_is_unique, weight_where,
+  Capacity, Item, Portion, SavedSketch, Sketch, Total, compare, exact_when_items_fit, freed_by_each,
+  is_distinct_items_of, is_repeat_of, items_stand_for_stream, sketch_is_unique, weight_where,
 }
 
 pub type Arrival = Item<Text>
@@ -160,6 +160,8 @@ pub fn calls_end_safely(with_text: Inputs<Text>, with_record: Inputs<Source>) {
 pub data Inputs<Label: Key + Ordered + Copy + Owned> {
   sketch: Sketch<Label>,
   other: Sketch<Label>,
+  sides: (List<Sketch<Label>>, List<Sketch<Label>>),
+  portion: Portion<Label>,
   arrival: Item<Label>,
   labels: Set<Label>,
   file: List<u8>,
@@ -178,6 +180,11 @@ fn make_every_call<Label: Key + Ordered + Copy + Owned + Json + Bytes<bytes.Anyw
 
   total = sketch.total_where(label => inputs.labels.has(label))
   _ = (sketch.total(), total.value(), "{total}", sketch.totals_by(label => label))
+
+  _ = compare(inputs.sides.0, inputs.sides.1) catch error { _ = "{error}" }
+  _ = freed_by_each(inputs.sides.0) catch _ {}
+  _ = (inputs.portion.total(), inputs.portion.totals_by(label => label))
+  _ = inputs.portion.total_where(label => inputs.labels.has(label))
 
   _ = (json.encode(sketch), bytes.encode(sketch))
   _ = json.decode<Sketch<Label>>(inputs.file) catch _ {}

@@ -48,6 +48,16 @@ data Sums {
   light_weight: i128 = 0,
 }
 
+// This many items could have given these sums, so none of them overflows.
+spec fn Sums.could_be_of(self, count: Int) -> Bool {
+  0 <= @sample_size <= count
+    and 0 <= @light_count
+    and 0 <= @crossing_count
+    and @light_count + @crossing_count <= count
+    and 0 <= @heavy_weight <= count * Int.max_value()
+    and -count * Int.max_value() <= @light_weight <= count * Int.max_value()
+}
+
 fn Sums.add(edit self, weight: Weight, cutoff: Priority) {
   @sample_size += 1
   if cutoff.is_reached_by(weight) {
@@ -103,7 +113,12 @@ pub fn total_of(weights: [Weight], cutoff: Priority?) -> Total {
 
   if cutoff is some(priority) {
     var sums = Sums {}
-    for weight in weights { sums.add(weight, priority) }
+    for at, weight in weights {
+      invariant sums.could_be_of(at)
+
+      sums.add(weight, priority)
+    }
+
     return :estimated(sums.estimate(priority))
   }
 
@@ -114,9 +129,21 @@ pub fn total_of(weights: [Weight], cutoff: Priority?) -> Total {
 
 // The same, for just a part of each item's weight.
 pub fn total_of_excesses(excesses: [Excess], cutoff: Priority?) -> Total {
+  claim (result is :exact(_)) == (cutoff is none)
+  claim if result is :exact(total) {
+    total == excesses.sum(excess => excess.weight - excess.beyond)
+  }
+
+  claim if result is :estimated(estimate) { estimate.sample_size <= excesses.size }
+
   if cutoff is some(priority) {
     var sums = Sums {}
-    for excess in excesses { sums.add_excess(excess, priority) }
+    for at, excess in excesses {
+      invariant sums.could_be_of(at)
+
+      sums.add_excess(excess, priority)
+    }
+
     return :estimated(sums.estimate(priority))
   }
 

@@ -6,7 +6,7 @@
 
 pub module
 
-part comparing, proofs/sketch
+part comparing, proofs/comparing, proofs/sketch
 
 import bytes { Bytes }
 import crc
