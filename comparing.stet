@@ -264,6 +264,34 @@ pub spec fn have_one_seed<Label: Key + Ordered + Copy + Owned>(sketches: [Sketch
   every sketch in sketches { sketch.seed == sketches[0].seed }
 }
 
+pub spec fn are_sketches_of<Label: Key + Ordered + Copy + Owned>(
+  sketches: [Sketch<Label>],
+  streams: [List<Item<Label>>],
+) -> Bool {
+  sketches.size == streams.size
+    and every at, sketch in sketches { sketch.is_sketch_of(streams[at]) }
+}
+
+// The list has no hash twice, and has that of every item that weighs anything.
+pub spec fn lists_items_of<Label>(hashes: [u64], streams: [List<Item<Label>>]) -> Bool {
+  hashes.all_distinct(hash => hash)
+    and every hash: u64 { weight_in_all(streams, hash) == 0 or hashes.has(hash) }
+}
+
+// An item's greatest weight in any of these streams, or 0 if it's absent.
+pub spec fn weight_in_all<Label>(streams: [List<Item<Label>>], hash: u64) -> Weight {
+  last = streams.last() else return 0
+  max(weight_in_all(streams[..streams.size - 1], hash), weight_in(last, hash))
+}
+
+pub spec fn weight_in<Label>(stream: [Item<Label>], hash: u64) -> Weight {
+  claim every arrival in stream { arrival.hash != hash or arrival.weight <= result }
+  claim result == 0 or any arrival in stream { arrival.hash == hash and arrival.weight == result }
+
+  last = stream.last() else return 0
+  max(weight_in(stream[..stream.size - 1], hash), if last.hash == hash { last.weight } else { 0 })
+}
+
 // Every item is split by its sampled weights on the two sides.
 pub spec fn Comparison.is_comparison_of<Label: Key + Ordered + Copy + Owned>(
   self,
@@ -295,7 +323,7 @@ pub spec fn Portion.is_freed_by<Label: Key + Ordered + Copy + Owned>(
 pub spec fn Portion.is_total_where(self, total: Total, matches: fn(Label) -> Bool) -> Bool {
   match total {
     :exact(weight) => @cutoff is none and weight == excess_where(@pieces.values(), matches)
-    :estimated(estimate) => @cutoff is not none and estimate.sample_size <= @pieces.size
+    :estimated(estimate) => @cutoff is not none and 0 <= estimate.sample_size <= @pieces.size
   }
 }
 

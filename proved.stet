@@ -4,8 +4,10 @@
 import bytes { Bytes }
 import json { Json }
 import ./uniqueweight {
-  Capacity, Item, Portion, SavedSketch, Sketch, Total, compare, exact_when_items_fit, freed_by_each,
-  is_distinct_items_of, is_repeat_of, items_stand_for_stream, sketch_is_unique, weight_where,
+  Capacity, Item, Portion, SavedSketch, Sketch, Total, are_sketches_of, compare,
+  covered_side_has_no_pieces, exact_parts_are_true, have_one_seed, lists_items_of, weight_in_all,
+  exact_when_items_fit, freed_by_each, is_distinct_items_of, is_repeat_of, items_stand_for_stream,
+  sketch_is_unique, weight_where,
 }
 
 pub type Arrival = Item<Text>
@@ -141,6 +143,60 @@ pub fn read_back(sketch: Sketch<Text>, stream: [Arrival], is_json: Bool) -> Sket
   loaded = try Sketch<Text>.from_stand_in(saved)
   proof items_stand_for_stream(sketch, loaded, sketch.items(), stream)
   loaded
+}
+
+// Some streams, and the sketch of each.
+pub data Side { streams: List<List<Arrival>>, sketches: List<Sketch<Text>> }
+
+spec fn can_compare(first: Side, second: Side) -> Bool {
+  are_sketches_of(first.sketches, first.streams)
+    and are_sketches_of(second.sketches, second.streams)
+    and have_one_seed(first.sketches + second.sketches)
+}
+
+spec fn Side.weight(self, hash: u64) -> Int { weight_in_all(@streams, hash) }
+
+// A comparison is called exact just when every sketch is, and then it gives the true answers.
+pub fn answers_of(first: Side, second: Side, hashes: [u64]) -> (Total, Total, Total, Total) {
+  proved require can_compare(first, second)
+  proved require lists_items_of(hashes, first.streams) and lists_items_of(hashes, second.streams)
+  spec are_exact = every sketch in first.sketches + second.sketches { sketch.is_exact() }
+
+  claim succeeds
+    and if are_exact {
+      result is (:exact(only_first), :exact(shared), :exact(only_second), :exact(whole))
+        and only_first == hashes.sum(hash => max(0, first.weight(hash) - second.weight(hash)))
+        and shared == hashes.sum(hash => min(first.weight(hash), second.weight(hash)))
+        and only_second == hashes.sum(hash => max(0, second.weight(hash) - first.weight(hash)))
+        and whole == hashes.sum(hash => max(first.weight(hash), second.weight(hash)))
+    } else {
+      result is (:estimated(_), :estimated(_), :estimated(_), :estimated(_))
+    }
+
+  parts = compare(first.sketches, second.sketches)
+  proof if are_exact {
+    exact_parts_are_true(
+      parts, first.sketches, first.streams, second.sketches, second.streams, hashes,
+    )
+  }
+
+  (parts.only_first.total(), parts.shared.total(), parts.only_second.total(), parts.whole.total())
+}
+
+// Nobody is told that a stream has data of its own when all of it is on the other side too.
+pub fn only_in_covered(first: Side, second: Side) -> Total {
+  proved require can_compare(first, second)
+  proved require every hash: u64 { first.weight(hash) <= second.weight(hash) }
+  claim succeeds and match result {
+    :exact(weight) => weight == 0
+    :estimated(estimate) => estimate.sample_size == 0
+  }
+
+  parts = compare(first.sketches, second.sketches)
+  proof covered_side_has_no_pieces(
+    parts, first.sketches, first.streams, second.sketches, second.streams,
+  )
+  parts.only_first.total()
 }
 
 // A label of a caller's own.

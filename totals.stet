@@ -134,7 +134,7 @@ pub fn total_of_excesses(excesses: [Excess], cutoff: Priority?) -> Total {
     total == excesses.sum(excess => excess.weight - excess.beyond)
   }
 
-  claim if result is :estimated(estimate) { estimate.sample_size <= excesses.size }
+  claim if result is :estimated(estimate) { 0 <= estimate.sample_size <= excesses.size }
 
   if cutoff is some(priority) {
     var sums = Sums {}

@@ -43,3 +43,243 @@ spec fn are_leads_of<Label: Key + Ordered + Copy + Owned>(
       and weight_outside(leads, hash, 0) == weight_on(second, hash, cutoff)
   }
 }
+
+// Above a cutoff that's at least its own, a sketch has missed nothing of its stream.
+proof fn sample_is_complete<Label: Key + Ordered + Copy + Owned>(
+  sketch: Sketch<Label>,
+  arrival: Item<Label>,
+  cutoff: Priority?,
+) {
+  require sketch.accounts_for(arrival), not_above(sketch.cutoff(), cutoff)
+  require is_sampled(Priority.of(arrival.hash, arrival.weight, sketch.seed), cutoff)
+  claim sketch.sampled_weight(arrival.hash, cutoff) >= arrival.weight
+
+  front_is_lowest(sketch)
+  arriving = Priority.of(arrival.hash, arrival.weight, sketch.seed)
+  if sketch.held.get(arrival.hash) is some(item) and item.weight >= arrival.weight {
+    heavier_is_sampled(arrival.hash, arrival.weight, item.weight, sketch.seed, cutoff)
+  } else if sketch.cutoff() is some(own) and cutoff is some(highest) {
+    priority.is_transitive(highest, own, arriving)
+    priority.is_asymmetric(own, arriving)
+    prove not ranks_below(arrival, sketch.held[own.hash], sketch.seed)
+  }
+}
+
+proof fn heavier_is_sampled(hash: u64, light: Weight, heavy: Weight, seed: u64, cutoff: Priority?) {
+  require light <= heavy, is_sampled(Priority.of(hash, light, seed), cutoff)
+  claim is_sampled(Priority.of(hash, heavy, seed), cutoff)
+
+  if cutoff is some(lowest) {
+    priority.rises_with_weight(Priority.of(hash, heavy, seed), Priority.of(hash, light, seed))
+    priority.is_transitive(lowest, Priority.of(hash, heavy, seed), Priority.of(hash, light, seed))
+  }
+}
+
+// A side's sketches have an item at its true weight if that's sampled, and otherwise not at all.
+proof fn side_has_true_weight<Label: Key + Ordered + Copy + Owned>(
+  side: [Sketch<Label>],
+  streams: [List<Item<Label>>],
+  hash: u64,
+  seed: u64,
+  cutoff: Priority?,
+) {
+  spec weight = weight_in_all(streams, hash)
+
+  require are_sketches_of(side, streams)
+  require every sketch in side { sketch.seed == seed and not_above(sketch.cutoff(), cutoff) }
+
+  claim weight_on(side, hash, cutoff) == if_sampled(hash, weight, seed, cutoff)
+
+  if side.size > 0 {
+    last = side.size - 1
+    side_has_true_weight(side[..last], streams[..last], hash, seed, cutoff)
+    sketch_has_true_weight(side[last], streams[last], hash, cutoff)
+    sampling_keeps_order(
+      hash,
+      weight_in_all(streams[..last], hash),
+      weight_in(streams[last], hash),
+      seed,
+      cutoff,
+    )
+  }
+}
+
+proof fn sketch_has_true_weight<Label: Key + Ordered + Copy + Owned>(
+  sketch: Sketch<Label>,
+  stream: [Item<Label>],
+  hash: u64,
+  cutoff: Priority?,
+) {
+  spec weight = weight_in(stream, hash)
+
+  require sketch.is_sketch_of(stream), not_above(sketch.cutoff(), cutoff)
+
+  claim sketch.sampled_weight(hash, cutoff) == if_sampled(hash, weight, sketch.seed, cutoff)
+
+  if sketch.held.get(hash) is some(item) {
+    prove item.weight <= weight
+    sampling_keeps_order(hash, item.weight, weight, sketch.seed, cutoff)
+  }
+
+  if stream.first_where(each => each.hash == hash and each.weight == weight) is some(arrival) {
+    if is_sampled(Priority.of(hash, weight, sketch.seed), cutoff) {
+      sample_is_complete(sketch, arrival, cutoff)
+    }
+  }
+}
+
+spec fn if_sampled(hash: u64, weight: Weight, seed: u64, cutoff: Priority?) -> Int {
+  if is_sampled(Priority.of(hash, weight, seed), cutoff) { weight } else { 0 }
+}
+
+proof fn sampling_keeps_order(hash: u64, a: Weight, b: Weight, seed: u64, cutoff: Priority?) {
+  claim if_sampled(hash, max(a, b), seed, cutoff)
+    == max(if_sampled(hash, a, seed, cutoff), if_sampled(hash, b, seed, cutoff))
+
+  if is_sampled(Priority.of(hash, min(a, b), seed), cutoff) {
+    heavier_is_sampled(hash, min(a, b), max(a, b), seed, cutoff)
+  }
+}
+
+// Nothing that the second side covers is left for the first alone.
+pub proof fn covered_side_has_no_pieces<Label: Key + Ordered + Copy + Owned>(
+  parts: Comparison<Label>,
+  first: [Sketch<Label>],
+  first_streams: [List<Item<Label>>],
+  second: [Sketch<Label>],
+  second_streams: [List<Item<Label>>],
+) {
+  require parts.is_comparison_of(first, second), have_one_seed(first + second)
+  require are_sketches_of(first, first_streams), are_sketches_of(second, second_streams)
+  require every hash: u64 {
+    weight_in_all(first_streams, hash) <= weight_in_all(second_streams, hash)
+  }
+
+  claim parts.only_first.pieces.size == 0
+
+  if parts.only_first.pieces.size > 0 {
+    hash = parts.only_first.pieces.key_at(0)
+    seed = (first + second).first()?.seed else 0
+    cutoff = parts.whole.cutoff
+    side_has_true_weight(first, first_streams, hash, seed, cutoff)
+    side_has_true_weight(second, second_streams, hash, seed, cutoff)
+    sampling_keeps_order(
+      hash,
+      weight_in_all(first_streams, hash),
+      weight_in_all(second_streams, hash),
+      seed,
+      cutoff,
+    )
+  }
+}
+
+// Exact sketches have every item at its true weight.
+proof fn exact_side_has_true_weights<Label: Key + Ordered + Copy + Owned>(
+  side: [Sketch<Label>],
+  streams: [List<Item<Label>>],
+  hash: u64,
+) {
+  require are_sketches_of(side, streams), every sketch in side { sketch.is_exact() }
+  claim weight_on(side, hash, none) == weight_in_all(streams, hash)
+
+  if side.size > 0 {
+    last = side.size - 1
+    exact_side_has_true_weights(side[..last], streams[..last], hash)
+    sketch_has_true_weight(side[last], streams[last], hash, none)
+  }
+}
+
+// A sum over pieces can be taken over any list of different hashes that has all of theirs.
+proof fn sum_by_hash<Label>(
+  pieces: [MapEntry<u64, Piece<Label>>],
+  hashes: [u64],
+  part_of: fn(u64) -> Int,
+) {
+  require hashes.all_distinct(hash => hash), pieces.all_distinct(entry => entry.key)
+  require every entry in pieces { hashes.has(entry.key) }
+  require every hash in hashes {
+    part_of(hash) == 0 or any entry in pieces { entry.key == hash }
+  }
+
+  claim pieces.sum(entry => part_of(entry.key)) == hashes.sum(part_of)
+
+  if pieces.last() is some(last) and hashes.find(last.key) is some(at) {
+    sum_by_hash(pieces[..pieces.size - 1], hashes.without(at), part_of)
+    sum_without(hashes, at, part_of)
+  }
+}
+
+proof fn portion_adds_up<Label: Copy + Owned>(
+  portion: Portion<Label>,
+  hashes: [u64],
+  part_of: fn(u64) -> Int,
+) {
+  require hashes.all_distinct(hash => hash)
+  require every hash: u64 {
+    part_of(hash) == 0 or (hashes.has(hash) and portion.pieces.has(hash))
+  }
+
+  require every hash, piece in portion.pieces {
+    part_of(hash) == piece.excess.weight - piece.excess.beyond
+  }
+
+  claim excess_where(portion.pieces.values(), _ => true) == hashes.sum(part_of)
+
+  sum_by_hash(portion.pieces.entry_list(), hashes, part_of)
+}
+
+// With only exact sketches, each answer's pieces add up to its true total.
+pub proof fn exact_parts_are_true<Label: Key + Ordered + Copy + Owned>(
+  parts: Comparison<Label>,
+  first: [Sketch<Label>],
+  first_streams: [List<Item<Label>>],
+  second: [Sketch<Label>],
+  second_streams: [List<Item<Label>>],
+  hashes: [u64],
+) {
+  require parts.is_comparison_of(first, second),
+    every sketch in first + second { sketch.is_exact() }
+  require are_sketches_of(first, first_streams), are_sketches_of(second, second_streams)
+  require lists_items_of(hashes, first_streams), lists_items_of(hashes, second_streams)
+  claim excess_where(parts.only_first.pieces.values(), _ => true) == hashes.sum(
+    hash => max(0, weight_in_all(first_streams, hash) - weight_in_all(second_streams, hash))
+  )
+  claim excess_where(parts.shared.pieces.values(), _ => true) == hashes.sum(
+    hash => min(weight_in_all(first_streams, hash), weight_in_all(second_streams, hash))
+  )
+  claim excess_where(parts.only_second.pieces.values(), _ => true) == hashes.sum(
+    hash => max(0, weight_in_all(second_streams, hash) - weight_in_all(first_streams, hash))
+  )
+  claim excess_where(parts.whole.pieces.values(), _ => true) == hashes.sum(
+    hash => max(weight_in_all(first_streams, hash), weight_in_all(second_streams, hash))
+  )
+
+  prove parts.whole.cutoff is none
+  prove every hash: u64 {
+    parts.splits(hash, weight_in_all(first_streams, hash), weight_in_all(second_streams, hash))
+  } by {
+    exact_side_has_true_weights(first, first_streams, hash)
+    exact_side_has_true_weights(second, second_streams, hash)
+  }
+
+  portion_adds_up(
+    parts.only_first,
+    hashes,
+    hash => max(0, weight_in_all(first_streams, hash) - weight_in_all(second_streams, hash)),
+  )
+  portion_adds_up(
+    parts.shared,
+    hashes,
+    hash => min(weight_in_all(first_streams, hash), weight_in_all(second_streams, hash)),
+  )
+  portion_adds_up(
+    parts.only_second,
+    hashes,
+    hash => max(0, weight_in_all(second_streams, hash) - weight_in_all(first_streams, hash)),
+  )
+  portion_adds_up(
+    parts.whole,
+    hashes,
+    hash => max(weight_in_all(first_streams, hash), weight_in_all(second_streams, hash)),
+  )
+}
