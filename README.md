@@ -106,13 +106,17 @@ demo/main.stet sketches a month of backups from three hosts, whose true total is
     deleting ash frees 3591 ± 5 MB
 
 ## What's proved
-These hold for every stream, capacity and seed. The claims are in proved.stet and uniqueweight.stet.
+These hold for every stream, capacity and seed. The claims are in proved.stet, uniqueweight.stet and comparing.stet.
 - A sketch never holds more than `capacity` + 1 items, and each is a real arrival, held once, at its item's greatest weight. `items` lists just those, in order of hash.
 - Repeating an item at a lower weight, or at the same weight and label, changes nothing, even if the item had been dropped. At the same weight, a label that sorts earlier takes the item over.
 - Merging, in any order or grouping, gives a sketch that's equal to that of the combined stream. It's refused only for another seed or a smaller capacity, and then changes nothing.
 - `total`, `total_where` and `totals_by` are labeled exact just when the distinct items that weigh anything fit, and are then the true totals. An exact breakdown has every group that has such an item, and no breakdown has any other.
 - A sketch's saved form reads back from JSON or bytes, and gives an equal sketch that's still the sketch of its stream. A saved form is refused just when it has a checksum that doesn't match, or items that no sketch could hold.
-- Each call in the table above ends without a panic, unless memory runs out. So do printing a total, saving a sketch, and reading any JSON or bytes as one.
+- `compare` and `freed_by_each` are refused just when two seeds differ. Their `total` and `total_where` are labeled exact just when every sketch is.
+- An exact comparison's four overall totals are the true ones for its streams.
+- If everything on the first side is also on the second, at least as heavy, then `only_first` is exactly 0, or an estimate with nothing in its sample. That such an estimate is 0 is only tested.
+- `freed_by_each` gives an answer for each sketch, in order, which is made of each sampled item's weight there beyond its greatest in the others.
+- Each call in the tables above ends without a panic, unless memory runs out. So do totaling a `Portion`, printing a total, saving a sketch, and reading any JSON or bytes as one.
 
 Where the proofs stop:
 - They're for Text labels, and the last is also for one record. They don't cover your own type of label, or a panic in a function that you pass in. Your program doesn't have to repeat them, but nor can it use them: one that says `must not panic` can't add, merge or read a sketch. `must only panic explicitly` works.
@@ -125,6 +129,9 @@ Where the proofs stop:
 - Estimates, their standard errors and their sample sizes are compared with a plain model that sees the whole stream. Their bias and spread are measured over thousands of seeds.
 - Equal sketches give the same estimates, to the last bit.
 - A breakdown is in order, and its estimates agree with those of `total_where`.
+- Comparisons are checked against a plain model too, which covers their estimates, the labels that items get, conditions and breakdowns. Their bias and spread are measured, also where weights differ between streams.
+- No answer is negative, and the three parts add up to the whole. Reordering or repeating a side's sketches changes nothing, to the last bit, and swapping the sides swaps the two `only` answers.
+- `freed_by_each` gives the same totals as `compare`, and stays fast on 200,000 sketches.
 - Fixed files from each release are read and merged, and priorities stay as they were.
 - A file that this release wrote is refused, or keeps all but its labels, after a byte is changed or a run of bytes is lost. That's no defense against someone who forges one, and a file that has lost both of its checksum fields is taken for an old one.
 - A separate program with record and tuple labels can be released.
