@@ -81,7 +81,7 @@ The answers are exact just when every sketch is, even if their merge wouldn't be
 - A small stream is beside a huge one. Beside 1 TB at a capacity of 1,000, each sampled block stands for about 1 GB, so a stream of 100 MB will mostly show as 0 ± 1 GB, even if its own sketch is exact. Give the huge stream a greater capacity.
 - The answer is a small part of the streams. A night that adds 3% is about 18% off at a capacity of 1,000. It's the same when many blocks each grow a little.
 
-An estimate of 0 means that the sample had nothing of the kind, and not that there's nothing to lose by deleting.
+So an estimate of 0 doesn't show that deleting a stream would lose nothing. Only an exact 0 does.
 
 ## Accuracy and speed
 This is priority sampling. An item's priority is its weight divided by a fraction that comes from its hash and the seed. The sketch keeps the `capacity` highest, and one more as the cutoff, and counts each kept item as its weight divided by its chance of beating that cutoff.
