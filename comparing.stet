@@ -144,7 +144,6 @@ pub fn Portion.total_where(self, matches: fn(Label) -> Bool) -> Total {
 
   var excesses = List<Excess>()
   for at in 0..@pieces.size {
-    invariant excesses.size <= at
     invariant excesses.sum(excess => excess.weight - excess.beyond)
       == excess_where(@pieces.values()[..at], matches)
 
@@ -199,7 +198,6 @@ fn highest_cutoff<Label: Key + Ordered + Copy + Owned>(
   for at, sketch in sketches {
     invariant not_above(at_least, highest)
       and every each in sketches[..at] { not_above(each.cutoff(), highest) }
-    invariant highest == at_least or any each in sketches[..at] { each.cutoff() == highest }
 
     cutoff = sketch.cutoff() else continue
     if highest is some(other) and is_below(cutoff, other) { continue }

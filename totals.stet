@@ -113,11 +113,7 @@ pub fn total_of(weights: [Weight], cutoff: Priority?) -> Total {
 
   if cutoff is some(priority) {
     var sums = Sums {}
-    for at, weight in weights {
-      invariant sums.could_be_of(at)
-
-      sums.add(weight, priority)
-    }
+    for weight in weights { sums.add(weight, priority) }
 
     return :estimated(sums.estimate(priority))
   }

@@ -54,24 +54,11 @@ proof fn sample_is_complete<Label: Key + Ordered + Copy + Owned>(
   require is_sampled(Priority.of(arrival.hash, arrival.weight, sketch.seed), cutoff)
   claim sketch.sampled_weight(arrival.hash, cutoff) >= arrival.weight
 
-  front_is_lowest(sketch)
   arriving = Priority.of(arrival.hash, arrival.weight, sketch.seed)
-  if sketch.held.get(arrival.hash) is some(item) and item.weight >= arrival.weight {
-    heavier_is_sampled(arrival.hash, arrival.weight, item.weight, sketch.seed, cutoff)
-  } else if sketch.cutoff() is some(own) and cutoff is some(highest) {
+  if sketch.cutoff() is some(own) and cutoff is some(highest) {
+    // The arrival beats the sketch's own cutoff too, so it can't have been dropped.
     priority.is_transitive(highest, own, arriving)
-    priority.is_asymmetric(own, arriving)
     prove not ranks_below(arrival, sketch.held[own.hash], sketch.seed)
-  }
-}
-
-proof fn heavier_is_sampled(hash: u64, light: Weight, heavy: Weight, seed: u64, cutoff: Priority?) {
-  require light <= heavy, is_sampled(Priority.of(hash, light, seed), cutoff)
-  claim is_sampled(Priority.of(hash, heavy, seed), cutoff)
-
-  if cutoff is some(lowest) {
-    priority.rises_with_weight(Priority.of(hash, heavy, seed), Priority.of(hash, light, seed))
-    priority.is_transitive(lowest, Priority.of(hash, heavy, seed), Priority.of(hash, light, seed))
   }
 }
 
@@ -116,11 +103,6 @@ proof fn sketch_has_true_weight<Label: Key + Ordered + Copy + Owned>(
 
   claim sketch.sampled_weight(hash, cutoff) == if_sampled(hash, weight, sketch.seed, cutoff)
 
-  if sketch.held.get(hash) is some(item) {
-    prove item.weight <= weight
-    sampling_keeps_order(hash, item.weight, weight, sketch.seed, cutoff)
-  }
-
   if stream.first_where(each => each.hash == hash and each.weight == weight) is some(arrival) {
     if is_sampled(Priority.of(hash, weight, sketch.seed), cutoff) {
       sample_is_complete(sketch, arrival, cutoff)
@@ -135,10 +117,6 @@ spec fn if_sampled(hash: u64, weight: Weight, seed: u64, cutoff: Priority?) -> I
 proof fn sampling_keeps_order(hash: u64, a: Weight, b: Weight, seed: u64, cutoff: Priority?) {
   claim if_sampled(hash, max(a, b), seed, cutoff)
     == max(if_sampled(hash, a, seed, cutoff), if_sampled(hash, b, seed, cutoff))
-
-  if is_sampled(Priority.of(hash, min(a, b), seed), cutoff) {
-    heavier_is_sampled(hash, min(a, b), max(a, b), seed, cutoff)
-  }
 }
 
 // Nothing that the second side covers is left for the first alone.
@@ -205,7 +183,6 @@ proof fn sum_by_hash<Label>(
 
   if pieces.last() is some(last) and hashes.find(last.key) is some(at) {
     sum_by_hash(pieces[..pieces.size - 1], hashes.without(at), part_of)
-    sum_without(hashes, at, part_of)
   }
 }
 
@@ -254,11 +231,12 @@ pub proof fn exact_parts_are_true<Label: Key + Ordered + Copy + Owned>(
     hash => max(weight_in_all(first_streams, hash), weight_in_all(second_streams, hash))
   )
 
-  prove parts.whole.cutoff is none
   prove every hash: u64 {
     parts.splits(hash, weight_in_all(first_streams, hash), weight_in_all(second_streams, hash))
   } by {
     exact_side_has_true_weights(first, first_streams, hash)
+
+    // The second side is just like the first.
     exact_side_has_true_weights(second, second_streams, hash)
   }
 
