@@ -1,7 +1,7 @@
 # Notes
 
 ## Open questions
-None.
+- Is it enough to raise a capacity only while the sketch is exact? The ticket "Change a sketch's capacity" asks to raise any sketch's, but one that has overflowed can't get back the items that it dropped. With more room it would call a part of its stream the exact total, or at best stay an estimate though its items fit, and its merges wouldn't give the sketch of the combined stream. Rules 3 to 5 outrank the ticket, so that raise is refused. A host that has outgrown 1,000 still has to be started again to join a store at 10,000, or else the store lowered to 1,000.
 
 ## Rules that must always hold
 1. Nothing is counted twice. An item counts once, at its greatest weight.
@@ -15,9 +15,13 @@ None.
 9. Reordering a side's sketches, or listing one twice on that side, changes no comparison. Swapping the sides only swaps the two *only* answers.
 10. What deleting a sketch would free is *only first*, with it on the first side and all the rest on the second.
 11. Every release reads the files of all those before it.
+12. Asking for the capacity that a sketch already has succeeds, and changes nothing.
+13. Lowering a capacity in two steps gives the same sketch as lowering it in one.
+14. A sketch whose capacity was changed can be saved, and reads back equal.
 
 ## Other rules
 - An arrival that weighs 0 doesn't count toward the capacity, and doesn't give its label a place in a breakdown.
+- A sketch with just one item more than its capacity can't be raised either. It has dropped nothing yet, but it equals the sketch of a longer stream that has.
 - A standard error allows for one item that the sample missed, so it's never 0, even when nothing matches.
 - The sample size of a comparison's answer counts just the sampled items that add something to that answer.
 - An exact sketch never makes a comparison rougher, whatever its capacity.
