@@ -35,6 +35,19 @@ pub MergeError is Shown {
   }
 }
 
+// Why a capacity couldn't be changed. A sketch that has overflowed can't get back the items that it
+// dropped, so with more room it would take a part of its stream for the whole.
+pub type CapacityError = below_one | already_overflowed
+
+pub CapacityError is Shown {
+  fn text(self) -> Text {
+    match self {
+      :below_one => "a sketch's capacity can't be less than 1"
+      :already_overflowed => "can't raise the capacity of a sketch that has already overflowed"
+    }
+  }
+}
+
 // `queue` has one entry for each item in `held`, with the lowest priority first. When an item gets
 // heavier its entry is left as it was, and is only brought up to date when it reaches the front.
 pub type Sketch<Label: Key + Ordered + Copy + Owned> {
@@ -178,8 +191,7 @@ pub fn Sketch.add(edit self, hash: u64, weight: Weight, label: Label) {
   proof change_accounts_for_all(old self, self, arrival)
 }
 
-// Makes this the sketch of both streams. It keeps its own capacity, so merging into a new, smaller
-// sketch is a way to shrink one. A failure changes nothing.
+// Makes this the sketch of both streams. It keeps its own capacity. A failure changes nothing.
 pub fn Sketch.merge(edit self, other: Sketch<Label>) fails MergeError {
   claim fails == (other.seed != old @seed or other.capacity < old @capacity)
   claim if fails { identical(self, old self) }
@@ -205,6 +217,21 @@ pub fn Sketch.merge(edit self, other: Sketch<Label>) fails MergeError {
     if other.accounts_for(arrival) { @accounts_for(arrival) }
   } by {
     held_items_stand_for_all(self, other, arrival)
+  }
+}
+
+// Makes this the sketch that its stream would have given at another capacity. The capacity can
+// always be lowered, but can only be raised while the sketch is exact. A failure changes nothing.
+pub fn Sketch.set_capacity(edit self, capacity: Int) fails CapacityError {
+  if capacity < 1 { fail :below_one }
+
+  if capacity > @capacity {
+    if not @is_exact() { fail :already_overflowed }
+    @capacity = capacity
+  } else if capacity < @capacity {
+    var smaller = Sketch<Label>.new(capacity, @seed)
+    smaller.merge(self) catch _ { panic("it has the same seed and a smaller capacity") }
+    self = smaller
   }
 }
 

@@ -1,0 +1,116 @@
+import bytes
+import json
+import uniqueweight { CapacityError, Sketch, compare }
+import ./comparing { answers, exactly, labeled }
+
+fn three_blocks(capacity: Int) -> Sketch<Text> {
+  labeled([(1, 4096, "mail"), (2, 500, "code"), (3, 100, "code")], capacity)
+}
+
+fn host() -> Sketch<Text> { labeled([(1, 1000, "system"), (2, 30, "mail")], 10) }
+
+fn photos(capacity: Int) -> Sketch<Text> {
+  var sketch = Sketch<Text>.new(capacity, seed: 7)
+  for hash in 0..100_000 { sketch.add(u64(hash), 4096, "photos") }
+  sketch
+}
+
+fn expect_reads_back(sketch: Sketch<Text>, capacity: Int) {
+  for loaded in [
+    json.try_decode<Sketch<Text>>(json.encode(sketch)),
+    bytes.try_decode<Sketch<Text>>(bytes.encode(sketch)),
+  ] {
+    expect loaded == sketch and loaded?.capacity == capacity
+  }
+}
+
+test "a raised sketch stays exact until its new capacity is full" {
+  var sketch = three_blocks(4)
+  sketch.set_capacity(5)
+  expect sketch.total() == :exact(4696)
+
+  var direct = three_blocks(5)
+  for (hash, weight, label) in [(4, 50, "photos"), (2, 700, "code"), (5, 4, "mail")] {
+    sketch.add(u64(hash), weight, label)
+    direct.add(u64(hash), weight, label)
+  }
+
+  expect sketch.total() == :exact(4950)
+  expect sketch.total_where(label => label == "code") == :exact(800)
+  expect sketch == direct
+
+  sketch.add(6, 1, "mail")
+  expect sketch.total() is :estimated(_)
+  expect_reads_back(sketch, 5)
+}
+
+test "a lowered sketch is exact while its items still fit" {
+  var sketch = three_blocks(10)
+  sketch.set_capacity(3)
+  expect sketch.total() == :exact(4696)
+
+  sketch.set_capacity(2)
+  expect sketch.total() is :estimated(estimate) and estimate.sample_size == 2
+  expect sketch == three_blocks(2)
+}
+
+test "a lowered sketch carries on as if it had always been that small" {
+  var sketch = photos(1000), direct = photos(100)
+  sketch.set_capacity(1000)
+  expect sketch == photos(1000)
+
+  if each(false, true) { sketch.set_capacity(500) }
+  sketch.set_capacity(100)
+  expect sketch.items().size == 101 and sketch == direct
+
+  for hash in 100_000..200_000 {
+    sketch.add(u64(hash), 4096, "photos")
+    direct.add(u64(hash), 4096, "photos")
+  }
+
+  expect sketch == direct
+  expect_reads_back(sketch, 100)
+}
+
+test "raising a host's capacity lets it merge into a store, and changes no comparison" {
+  var sketch = host(), store = labeled([(1, 1200, "system"), (4, 7, "mail")], 100)
+  expect store.merge(sketch) fails :smaller_capacity
+  expect answers(compare([sketch], [store])) == exactly([30, 1000, 207, 1237])
+
+  sketch.set_capacity(100)
+  expect answers(compare([sketch], [store])) == exactly([30, 1000, 207, 1237])
+  store.merge(sketch)
+  expect store.total() == :exact(1237)
+}
+
+test "a capacity below 1 is refused, and changes nothing" {
+  var sketch = host()
+  expect sketch.set_capacity(each(0, -1, Int.min_value())) fails :below_one
+  expect sketch == host()
+}
+
+test "raising to the largest capacity needs no memory up front" {
+  var sketch = Sketch<Text>.new(1)
+  sketch.set_capacity(9_223_372_036_854_775_807)
+  expect sketch.total() == :exact(0)
+  expect_reads_back(sketch, 9_223_372_036_854_775_807)
+}
+
+// Raised, this would say that 100,000 blocks weigh exactly as much as the 1,001 that it holds.
+test "a sketch that has overflowed can't be raised, and stays as it was" {
+  var sketch = photos(1000)
+  expect sketch.set_capacity(each(1001, 10_000, Int.max_value())) fails :already_overflowed
+  expect sketch == photos(1000)
+}
+
+test "a sketch that's just full can be raised, but not one with an item more" {
+  var sketch = three_blocks(3)
+  sketch.set_capacity(4)
+  expect sketch == three_blocks(4)
+
+  sketch.set_capacity(2)
+  expect sketch.set_capacity(3) fails :already_overflowed
+}
+
+expect "{CapacityError.below_one}".contains("less than 1")
+expect "{CapacityError.already_overflowed}".contains("overflowed")
