@@ -1,7 +1,8 @@
 import bytes
 import json
-import uniqueweight { CapacityError, Sketch, compare }
+import uniqueweight { CapacityError, Item, Sketch, compare }
 import ./comparing { answers, exactly, labeled }
+import ./model { Arrival, SmallCapacity, distinct_items, expected_items, items_of, sketch_of }
 
 fn three_blocks(capacity: Int) -> Sketch<Text> {
   labeled([(1, 4096, "mail"), (2, 500, "code"), (3, 100, "code")], capacity)
@@ -110,6 +111,56 @@ test "a sketch that's just full can be raised, but not one with an item more" {
 
   sketch.set_capacity(2)
   expect sketch.set_capacity(3) fails :already_overflowed
+}
+
+// Some arrivals come directly and some by a merge, and then a capacity is asked for.
+data Round { added: List<Arrival>, merged: List<Arrival>, asked: Int } where -1 <= asked <= 13
+
+test "it agrees with the model, however the capacity changes along the way" (
+  first_capacity: SmallCapacity,
+  rounds: List<Round>,
+  seed: u64,
+) {
+  var capacity: Int = first_capacity
+  var sketch = Sketch<u8>.new(capacity, seed), stream = List<Item<u8>>()
+  for round in rounds {
+    for item in round.added { sketch.add(item.hash, item.weight, item.label) }
+    sketch.merge(sketch_of(items_of(round.merged), capacity, seed))
+    stream += items_of(round.added + round.merged)
+    distinct = distinct_items(stream)
+
+    if round.asked < 1 {
+      expect sketch.set_capacity(round.asked) fails :below_one
+    } else if round.asked > capacity and distinct.size > capacity {
+      expect sketch.set_capacity(round.asked) fails :already_overflowed
+    } else {
+      sketch.set_capacity(round.asked)
+      capacity = round.asked
+    }
+
+    direct = sketch_of(stream, capacity, seed)
+    expect sketch.items() == expected_items(stream, capacity, seed)
+    expect sketch.is_exact() == (distinct.size <= capacity)
+    expect sketch == direct and sketch.total() == direct.total()
+    expect bytes.encode(sketch) == bytes.encode(direct)
+    expect bytes.try_decode<Sketch<u8>>(bytes.encode(sketch)) == sketch
+  }
+}
+
+test "lowering in two steps, in one, or by a merge gives the same sketch" (
+  arrivals: List<Arrival>,
+  capacity: SmallCapacity,
+  first_step: SmallCapacity,
+  second_step: SmallCapacity,
+  seed: u64,
+) {
+  large = sketch_of(items_of(arrivals), capacity + second_step + first_step, seed)
+  var twice = copy large, once = copy large, merged = Sketch<u8>.new(capacity, seed)
+  twice.set_capacity(capacity + second_step)
+  twice.set_capacity(capacity)
+  once.set_capacity(capacity)
+  merged.merge(large)
+  expect twice == once and once == merged
 }
 
 expect "{CapacityError.below_one}".contains("less than 1")
