@@ -40,6 +40,11 @@ fn main() {
   for freed in freed_by_each([pairs]) {
     Console.print("{freed.total_where(label => label.1 == 1)}")
   }
+
+  oak.set_capacity(20)
+  pairs.set_capacity(1)
+  pairs.set_capacity(2) catch error { Console.print("{error}") }
+  Console.print("{oak.capacity}, {pairs.capacity}")
 }
 END
 
@@ -51,4 +56,6 @@ exactly 120, [("elm", exactly 20), ("oak", exactly 100)]
 exactly 7
 [("oak", exactly 100)]
 exactly 5
+can't raise the capacity of a sketch that has already overflowed
+20, 1
 END
