@@ -70,6 +70,56 @@ pub fn merge_matches_combined(
   merged == direct
 }
 
+// Whether or not a change of capacity is refused, the sketch is still that of its stream. So the
+// other claims here hold afterward, and no change can make a wrong total look exact.
+pub fn change_capacity(edit sketch: Sketch<Text>, stream: [Arrival], capacity: Int) {
+  proved require sketch.is_sketch_of(stream)
+  claim sketch.is_sketch_of(stream) and (fails or sketch.capacity == capacity)
+
+  sketch.set_capacity(capacity)
+}
+
+// A capacity can always be lowered, and can be raised just while the distinct items fit. The sketch
+// then equals one that had the new capacity from the start.
+pub fn change_matches_direct(
+  stream: [Arrival],
+  items: [Arrival],
+  from: Capacity,
+  to: Capacity,
+  seed: u64,
+) -> Bool {
+  proved require is_distinct_items_of(items, stream)
+  claim succeeds == (to <= from or items.size <= from)
+  claim if succeeds { result }
+
+  var changed = sketch_of(stream, from, seed)
+  proof exact_when_items_fit(changed, stream, items)
+  change_capacity(edit changed, stream, to)
+  direct = sketch_of(stream, to, seed)
+  proof sketch_is_unique(changed, direct, stream)
+  changed == direct
+}
+
+// Lowering gives the same sketch in two steps, in one, or by merging into a new sketch.
+pub fn ways_of_lowering_agree(
+  sketch: Sketch<Text>,
+  stream: [Arrival],
+  between: Capacity,
+  lowest: Capacity,
+) -> Bool {
+  proved require sketch.is_sketch_of(stream) and lowest <= between <= sketch.capacity
+  claim succeeds and result
+
+  var twice = copy sketch, once = copy sketch, merged = Sketch<Text>.new(lowest, sketch.seed)
+  change_capacity(edit twice, stream, between)
+  change_capacity(edit twice, stream, lowest)
+  change_capacity(edit once, stream, lowest)
+  merge_streams(edit merged, [], sketch, stream)
+  proof sketch_is_unique(twice, once, stream)
+  proof sketch_is_unique(once, merged, stream)
+  twice == once and once == merged
+}
+
 // The claims here compare sketches by `==`, so that mustn't overlook anything.
 pub proof fn equal_sketches_hold_the_same(a: Sketch<Text>, b: Sketch<Text>, item: Arrival) {
   claim if a == b {
@@ -219,6 +269,7 @@ pub data Inputs<Label: Key + Ordered + Copy + Owned> {
   sides: (List<Sketch<Label>>, List<Sketch<Label>>),
   portion: Portion<Label>,
   arrival: Item<Label>,
+  capacity: Int,
   labels: Set<Label>,
   file: List<u8>,
 }
@@ -230,6 +281,7 @@ fn make_every_call<Label: Key + Ordered + Copy + Owned + Json + Bytes<bytes.Anyw
   var sketch = copy inputs.sketch
   sketch.add(inputs.arrival.hash, inputs.arrival.weight, inputs.arrival.label)
   sketch.merge(inputs.other) catch error { _ = "{error}" }
+  sketch.set_capacity(inputs.capacity) catch error { _ = "{error}" }
 
   _ = Sketch<Label>.new(sketch.capacity, sketch.seed)
   _ = (sketch.is_exact(), sketch.items(), sketch == inputs.other)

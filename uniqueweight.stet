@@ -223,6 +223,14 @@ pub fn Sketch.merge(edit self, other: Sketch<Label>) fails MergeError {
 // Makes this the sketch that its stream would have given at another capacity. The capacity can
 // always be lowered, but can only be raised while the sketch is exact. A failure changes nothing.
 pub fn Sketch.set_capacity(edit self, capacity: Int) fails CapacityError {
+  claim fails == (capacity < 1 or (capacity > old @capacity and not (old self).is_exact()))
+  claim if fails or capacity == old @capacity { identical(self, old self) }
+  claim @seed == old @seed and (fails or @capacity == capacity)
+  claim every _, item in @held { (old self).holds(item) }
+  claim every arrival: Item<Label> {
+    if (old self).accounts_for(arrival) { @accounts_for(arrival) }
+  }
+
   if capacity < 1 { fail :below_one }
 
   if capacity > @capacity {
