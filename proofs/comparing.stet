@@ -81,6 +81,8 @@ proof fn side_has_true_weight<Label: Key + Ordered + Copy + Owned>(
     last = side.size - 1
     side_has_true_weight(side[..last], streams[..last], hash, seed, cutoff)
     sketch_has_true_weight(side[last], streams[last], hash, cutoff)
+
+    // If an item is sampled at one weight, it's sampled at any greater one.
     sampling_keeps_order(
       hash,
       weight_in_all(streams[..last], hash),
