@@ -27,6 +27,7 @@ fn main() {
 | `Sketch<Label>.new(capacity, seed = 0)` | Makes an empty sketch. A label can be a Text, an integer, a tuple, or a record that `is Ordered`. |
 | `add(hash, weight, label)` | Records an arrival. The hash is a u64, and the weight is an Int from 0 up. An arrival that weighs 0 is ignored. |
 | `merge(other)` | Takes in another stream's sketch. It fails, and changes nothing, if that has another seed or a smaller capacity. |
+| `set_capacity(capacity)` | Lowers the capacity, or raises it while the sketch is still exact. It fails, and changes nothing, for any other raise or a capacity below 1. |
 | `total()` | Returns `:exact(weight)` while every distinct item fits, and after that `:estimated(estimate)`, which has a `weight`, a `standard_error` and a `sample_size`. `.value()` gives either as a float. |
 | `total_where(matches)` | The same, for the items whose labels pass a test. |
 | `totals_by(group_of)` | Returns a Map with a total for each group of labels in the sample. A light group may be missing from an estimate. |
@@ -37,6 +38,32 @@ To save a sketch or send it to another machine, use `json.encode` and `json.deco
 Files from earlier releases are still read, but aren't fully protected until they've been saved again. The first wrote no checksum, and the second wrote one that a damaged byte can, rarely, switch off. Those releases can read today's JSON but not today's bytes, so upgrade the machines that read sketches first. If your program saved sketches with one, `stet check` will say that they may not be read as they were. They are, so run the `stet accept` command that it prints, with the words that end in `:same`.
 
 **The hash alone identifies an item.** Use a 64-bit hash such as `xxh.xxh64`, the first eight bytes of a longer one, or a plain id. An item has one label: that of its heaviest arrival, or in a tie the one that sorts first. So a block that two hosts share counts for only one of them in a breakdown by host. To find how much each holds, or what they share, keep a sketch for each, as the demo does.
+
+## Changing a capacity
+`set_capacity` gives the sketch that the same stream and seed would have given at the new capacity. Memory is still only used as items arrive.
+
+```stet
+import local/uniqueweight { Sketch }
+
+fn main() {
+  var host = Sketch<Text>.new(1000), store = Sketch<Text>.new(10_000)
+  host.add(0xa1, 4096, "mail")
+  host.add(0xb2, 500, "code")
+
+  host.set_capacity(store.capacity)
+  store.merge(host)
+  Console.print("{store.total()}")  // exactly 4596
+
+  host.set_capacity(1)  // Its two items no longer fit.
+  host.set_capacity(1000) catch error {
+    Console.print("{error}")  // can't raise the capacity of a sketch that has already overflowed
+  }
+}
+```
+
+Asking for the capacity that a sketch already has always succeeds, and changes nothing. Lowering is the same as merging into a new, smaller sketch. A capacity below 1 fails with `CapacityError.below_one`.
+
+**Raise a capacity before the sketch overflows.** Once `is_exact()` is false, raising fails with `CapacityError.already_overflowed`, since the sketch can't get back the items that a larger one would have kept. That also holds if lowering made it overflow. Such a sketch can still be compared with a larger one, or merged with it at the smaller capacity. To have it at a greater capacity, sketch its stream again.
 
 ## Comparing streams
 `compare` says what two sides share and what's only on each. `freed_by_each` says what deleting each stream would free.
@@ -78,7 +105,7 @@ Each answer is a `Portion`, which has `total()`, `total_where(matches)` and `tot
 The answers are exact just when every sketch is, even if their merge wouldn't be. Otherwise they're all estimates, each with its own standard error and sample size. Capacities may differ, but both calls fail with `CompareError.different_seed` unless all the seeds are the same. Neither changes a sketch.
 
 **When answers are rough.** A comparison samples every stream as thinly as the most thinly sampled one, which is about the one with the most weight for its capacity. An exact sketch never thins it. So thirty hosts of like size each get nearly their own sketch's accuracy, but look at `standard_error` and `sample_size` in these cases:
-- A small stream is beside a huge one. Beside 1 TB at a capacity of 1,000, each sampled block stands for about 1 GB, so a stream of 100 MB will mostly show as 0 ± 1 GB, even if its own sketch is exact. Give the huge stream a greater capacity.
+- A small stream is beside a huge one. Beside 1 TB at a capacity of 1,000, each sampled block stands for about 1 GB, so a stream of 100 MB will mostly show as 0 ± 1 GB, even if its own sketch is exact. Give the huge stream a greater capacity from the start.
 - The answer is a small part of the streams. A night that adds 3% is about 18% off at a capacity of 1,000. It's the same when many blocks each grow a little.
 
 So an estimate of 0 doesn't show that deleting a stream would lose nothing. Only an exact 0 does.
@@ -88,7 +115,7 @@ This is priority sampling. An item's priority is its weight divided by a fractio
 
 The overall total's standard error is at most 1 / √(capacity − 1) of it, whatever the weights: about 3% at a capacity of 1,000, and 1% at 10,000. At a capacity of 1 it has no bound. A condition that covers little of the weight is rougher, so look at its `standard_error` and `sample_size`. An estimate is a float, so it's rounded to about 16 digits, which its standard error doesn't count. Someone who knows the seed and chooses the hashes can skew an estimate.
 
-On 100 million arrivals, test/long_streams.stet took 10 to 30 ns for each at a capacity of 1,000, and 15 to 120 ns at 100,000, where a sketch takes about 15 MB. A total looks at every item that's held. So does a comparison, once: `freed_by_each` took about 0.2 s for 365 sketches at a capacity of 10,000.
+On 100 million arrivals, test/long_streams.stet took 10 to 30 ns for each at a capacity of 1,000, and 15 to 120 ns at 100,000, where a sketch takes about 15 MB. Raising a capacity is immediate, and lowering one costs a merge: about 0.5 s from a million items to half as many. A total looks at every item that's held. So does a comparison, once: `freed_by_each` took about 0.2 s for 365 sketches at a capacity of 10,000.
 
 ## Demo
 demo/main.stet sketches a month of backups from three hosts, whose true total is 11070 MB. Deleting any one of them truly frees 3598 MB. `stet build demo/main.stet -o tmp/demo && tmp/demo` prints:
@@ -110,6 +137,8 @@ These hold for every stream, capacity and seed. The claims are in proved.stet, u
 - A sketch never holds more than `capacity` + 1 items, and each is a real arrival, held once, at its item's greatest weight. `items` lists just those, in order of hash.
 - Repeating an item at a lower weight, or at the same weight and label, changes nothing, even if the item had been dropped. At the same weight, a label that sorts earlier takes the item over.
 - Merging, in any order or grouping, gives a sketch that's equal to that of the combined stream. It's refused only for another seed or a smaller capacity, and then changes nothing.
+- Changing a capacity gives a sketch that's equal to one made at the new capacity from the same stream and seed, and the rest of this list holds for it too. It's refused just for a capacity below 1, or for a raise when the distinct items don't fit the old one. A refusal changes nothing, and nor does asking for the same capacity.
+- Lowering a capacity in two steps, in one, or by merging into a new sketch gives equal sketches.
 - `total`, `total_where` and `totals_by` are labeled exact just when the distinct items that weigh anything fit, and are then the true totals. An exact breakdown has every group that has such an item, and no breakdown has any other.
 - A sketch's saved form reads back from JSON or bytes, and gives an equal sketch that's still the sketch of its stream. A saved form is refused just when it has a checksum that doesn't match, or items that no sketch could hold.
 - `compare` and `freed_by_each` are refused just when two seeds differ. Their `total` and `total_where` are labeled exact just when every sketch is.
@@ -128,6 +157,7 @@ Where the proofs stop:
 ## What's only tested
 - Estimates, their standard errors and their sample sizes are compared with a plain model that sees the whole stream. Their bias and spread are measured over thousands of seeds.
 - Equal sketches give the same estimates, to the last bit.
+- A refused change of capacity gives the error that names its cause, and raising one uses no memory up front.
 - A breakdown is in order, and its estimates agree with those of `total_where`.
 - Comparisons are checked against a plain model too, which covers their estimates, the labels that items get, conditions and breakdowns. Their bias and spread are measured, also where weights differ between streams.
 - No answer is negative, and the three parts add up to the whole. Reordering or repeating a side's sketches changes nothing, to the last bit, and swapping the sides swaps the two `only` answers.
@@ -136,4 +166,4 @@ Where the proofs stop:
 - A file that this release wrote is refused, or keeps all but its labels, after a byte is changed or a run of bytes is lost. That's no defense against someone who forges one, and a file that has lost both of its checksum fields is taken for an old one.
 - A separate program with record and tuple labels can be released.
 
-A negative weight or a capacity below 1 is the caller's mistake, which is checked at run time and panics at the call.
+A negative weight, or a capacity below 1 in `new`, is the caller's mistake, which is checked at run time and panics at the call.
