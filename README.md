@@ -133,26 +133,34 @@ demo/main.stet sketches a month of backups from three hosts, whose true total is
     deleting ash frees 3591 ± 5 MB
 
 ## What's proved
-These hold for every stream, capacity and seed. The claims are in proved.stet, uniqueweight.stet and comparing.stet.
-- A sketch never holds more than `capacity` + 1 items, and each is a real arrival, held once, at its item's greatest weight. `items` lists just those, in order of hash.
+These hold for every stream, capacity and seed. They say what a sketch holds, when a total is called exact, and what exact totals are. No estimate's value is proved. The claims are in proved.stet, uniqueweight.stet and comparing.stet.
+
+For sketches:
+- A sketch never holds more than `capacity` + 1 items. Each is a real arrival, held once, at its item's greatest weight. `items` lists just those, in order of hash.
+- A sketch's `total`, `total_where` and `totals_by` are called exact just when the distinct items fit, and are then the true totals. Items that weigh 0 don't count. An exact breakdown misses no group, and no breakdown invents one.
 - Repeating an item at a lower weight, or at the same weight and label, changes nothing, even if the item had been dropped. At the same weight, a label that sorts earlier takes the item over.
-- Merging, in any order or grouping, gives a sketch that's equal to that of the combined stream. It's refused only for another seed or a smaller capacity, and then changes nothing.
-- Changing a capacity gives a sketch that's equal to one made at the new capacity from the same stream and seed, and the rest of this list holds for it too. It's refused just for a capacity below 1, or for a raise when the distinct items don't fit the old one. A refusal changes nothing, and nor does asking for the same capacity.
+- Merging, in any order or grouping, gives the sketch of the combined stream. It's refused just for another seed or a smaller capacity, and then changes nothing.
+- Changing a capacity gives the sketch that the same stream and seed would have given at the new capacity. It's refused just for a capacity below 1, or for a raise once the sketch has overflowed. A refusal changes nothing, and nor does asking for the same capacity.
 - Lowering a capacity in two steps, in one, or by merging into a new sketch gives equal sketches.
-- `total`, `total_where` and `totals_by` are labeled exact just when the distinct items that weigh anything fit, and are then the true totals. An exact breakdown has every group that has such an item, and no breakdown has any other.
-- A sketch's saved form reads back from JSON or bytes, and gives an equal sketch that's still the sketch of its stream. A saved form is refused just when it has a checksum that doesn't match, or items that no sketch could hold.
-- `compare` and `freed_by_each` are refused just when two seeds differ. Their `total` and `total_where` are labeled exact just when every sketch is.
-- An exact comparison's four overall totals are the true ones for its streams.
-- If everything on the first side is also on the second, at least as heavy, then `only_first` is exactly 0, or an estimate with nothing in its sample. That such an estimate is 0 is only tested.
-- `freed_by_each` gives an answer for each sketch, in order, which is made of each sampled item's weight there beyond its greatest in the others.
-- Each call in the tables above ends without a panic, unless memory runs out. So do totaling a `Portion`, printing a total, saving a sketch, and reading any JSON or bytes as one.
+- What's saved of a sketch, as JSON or bytes, reads back as an equal sketch. A well-formed file is refused just when it has a checksum that doesn't match, or items that no sketch of its capacity could hold.
+- These rules still hold for a sketch that has been merged, given another capacity or read back.
+
+For comparisons:
+- `compare` and `freed_by_each` are refused just when two seeds differ. An answer's `total` and `total_where` are called exact just when every sketch is.
+- When `compare` is exact, its four overall totals are the true ones.
+- If everything on the first side is also on the second, at least as heavy, then `only_first` is exactly 0, or an estimate with a sample size of 0. That such an estimate is 0 is only tested.
+- `freed_by_each` gives an answer for each sketch, in order. A sampled item counts toward that answer just for what it weighs in that sketch beyond its greatest weight in the others.
+
+For both:
+- Each call in the tables above ends without a panic, unless memory runs out. So do totaling a `Portion`, printing a total, saving a sketch, and reading any JSON or bytes as one. But a negative weight, or a capacity below 1 in `new`, is the caller's mistake, and panics at the call.
 
 Where the proofs stop:
-- They're for Text labels, and the last is also for one record. They don't cover your own type of label, or a panic in a function that you pass in. Your program doesn't have to repeat them, but nor can it use them: one that says `must not panic` can't add, merge or read a sketch. `must only panic explicitly` works.
-- They hold for any consistent priority, so they don't show that this one gives good estimates.
-- The proof of reading back makes the conversions to and from the saved form itself. That `encode` and `try_decode` make them in the same way for a Sketch is only tested.
-- They don't show that a checksum is written, or that it catches damage.
+- They're for Text labels. The rule about panics is also proved for one record type, but not for your own type of label, or for a function that you pass in.
+- They don't show that a sample is fair. That rests on the priorities, and on which items a comparison samples once a sketch has overflowed.
+- They don't cover which label an item has in a comparison. So a comparison's answers for a condition, and all of its breakdowns, are only tested to be right, even when they're exact.
+- The proof of reading back goes through `SavedSketch`, the record that a file holds. That saving and reading a `Sketch` directly does the same is only tested. So is that a checksum is written, and that it catches damage.
 - They're about the Total that's returned, and not what it prints or what `.value()` gives.
+- Your program doesn't have to repeat them, but nor can it use them. One that says `must not panic` can't add to a sketch, merge it, total it, change its capacity or read it from a file. `must only panic explicitly` works.
 
 ## What's only tested
 - Estimates, their standard errors and their sample sizes are compared with a plain model that sees the whole stream. Their bias and spread are measured over thousands of seeds.
@@ -165,5 +173,3 @@ Where the proofs stop:
 - Fixed files from each release are read and merged, and priorities stay as they were.
 - A file that this release wrote is refused, or keeps all but its labels, after a byte is changed or a run of bytes is lost. That's no defense against someone who forges one, and a file that has lost both of its checksum fields is taken for an old one.
 - A separate program with record and tuple labels can be released.
-
-A negative weight, or a capacity below 1 in `new`, is the caller's mistake, which is checked at run time and panics at the call.
