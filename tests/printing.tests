@@ -1,4 +1,5 @@
-import uniqueweight { Sketch }
+import uniqueweight { Sketch, Total, compare, freed_by_each }
+import ./model { Arrival, items_of, sketch_of }
 
 test "an estimate that rests on no items says so, though its sketch is full" {
   var sketch = Sketch<Text>.new(100, seed: 53)
@@ -24,4 +25,50 @@ test "an exact total of one item isn't a small sample" {
   var sketch = Sketch<Text>.new(10)
   sketch.add(1, 100, "mail")
   expect "{sketch.total()}" == "exactly 100"
+}
+
+// These are on both sides of a small sample's size.
+type NearTen = Int where 1 <= it <= 24
+
+// Whichever call gave a total, its text ends with the sample size just when that's below 10.
+fn expect_prints_its_basis(total: Total) {
+  (numbers, note) = "{total}".cut_text(" (")
+  match total {
+    :exact(weight) => expect numbers == "exactly {weight}" and note is none
+    :estimated(estimate) => {
+      expect numbers
+        == "about {estimate.weight.to_fixed(0)} ± {estimate.standard_error.to_fixed(0)}"
+
+      if estimate.sample_size >= 10 {
+        expect note is none
+      } else {
+        expect note == "small sample: {estimate.sample_size})"
+      }
+    }
+  }
+}
+
+test "every total of a sketch or a comparison shows a small sample, and no other" (
+  arrivals: List<Arrival>,
+  capacity: NearTen,
+  seed: u64,
+) {
+  first = sketch_of(items_of(arrivals), capacity, seed)
+  var second = copy first
+  for hash in 0..30 { second.add(u64(hash), 1000, u8(hash % 3)) }
+
+  var totals = List<Total>()
+  for sketch in [first, second] {
+    totals += [sketch.total(), sketch.total_where(label => label > 0)]
+    totals += sketch.totals_by(label => label).values()
+  }
+
+  parts = compare([first], [second])
+  freed = freed_by_each([first, second])
+  for portion in [parts.only_first, parts.shared, parts.only_second, parts.whole] + freed {
+    totals += [portion.total(), portion.total_where(label => label > 0)]
+    totals += portion.totals_by(label => label).values()
+  }
+
+  for total in totals { expect_prints_its_basis(total) }
 }
