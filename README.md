@@ -115,6 +115,8 @@ This is priority sampling. An item's priority is its weight divided by a fractio
 
 The overall total's standard error is at most 1 / √(capacity − 1) of it, whatever the weights: about 3% at a capacity of 1,000, and 1% at 10,000. At a capacity of 1 it has no bound. A condition that covers little of the weight is rougher, so look at its `standard_error` and `sample_size`. An estimate is a float, so it's rounded to about 16 digits, which its standard error doesn't count. Someone who knows the seed and chooses the hashes can skew an estimate.
 
+**With a small sample, the standard error is rough too.** Any estimate that rests on fewer than 10 items prints that number, as in `about 0 ± 1974622 (small sample: 0)`. There 100 giant items had filled the sketch, and the light ones that were asked about truly weighed 9900000, five standard errors away.
+
 On 100 million arrivals, test/long_streams.stet took 10 to 30 ns for each at a capacity of 1,000, and 15 to 120 ns at 100,000, where a sketch takes about 15 MB. Raising a capacity is immediate, and lowering one costs a merge: about 0.5 s from a million items to half as many. A total looks at every item that's held. So does a comparison, once: `freed_by_each` took about 0.2 s for 365 sketches at a capacity of 10,000.
 
 ## Demo
@@ -165,6 +167,7 @@ Where the proofs stop:
 ## What's only tested
 - Estimates, their standard errors and their sample sizes are compared with a plain model that sees the whole stream. Their bias and spread are measured over thousands of seeds.
 - Equal sketches give the same estimates, to the last bit.
+- A printed estimate ends with its sample size just when that's below 10.
 - A refused change of capacity gives the error that names its cause, and raising one uses no memory up front.
 - A breakdown is in order, and its estimates agree with those of `total_where`.
 - Comparisons are checked against a plain model too, which covers their estimates, the labels that items get, conditions and breakdowns. Their bias and spread are measured, also where weights differ between streams.

@@ -8,8 +8,12 @@ import ./priority { Priority, Weight }
 // An exact total is an i128, since two weights can add up to more than an Int holds.
 pub type Total = exact(i128) | estimated(Estimate)
 
-// `sample_size` is how many kept items the estimate rests on. With only a few, it's rough.
+// `sample_size` is how many kept items the estimate rests on. With only a few, it's rough, and so
+// is its standard error.
 pub data Estimate { weight: F64, standard_error: F64, sample_size: Int }
+
+// An estimate that rests on fewer items than this says so when it's printed.
+const small_sample_limit = 10
 
 // The total as a float, for when it doesn't matter whether it's exact.
 pub fn Total.value(self) -> F64 {
@@ -23,8 +27,10 @@ pub Total is Shown {
   fn text(self) -> Text {
     match self {
       :exact(weight) => "exactly {weight}"
-      :estimated(estimate) =>
-        "about {estimate.weight.to_fixed(0)} ± {estimate.standard_error.to_fixed(0)}"
+      :estimated(Estimate { weight, standard_error, sample_size }) => {
+        note = if sample_size < small_sample_limit { " (small sample: {sample_size})" } else { "" }
+        "about {weight.to_fixed(0)} ± {standard_error.to_fixed(0)}{note}"
+      }
     }
   }
 }

@@ -104,7 +104,7 @@ test "an old file holds the sketch that its stream gives today" {
 
 test "an old file gives the total that it always did" {
   expect "{first_exact.read().total()}" == "exactly 2001"
-  expect "{first_estimated.read().total()}" == "about 806595 ± 536658"
+  expect "{first_estimated.read().total()}" == "about 806595 ± 536658 (small sample: 3)"
 }
 
 test "an old file merges with a new sketch, in either direction" {
@@ -117,7 +117,7 @@ test "an old file merges with a new sketch, in either direction" {
 
   // Each side has an item that the merged sketch needs.
   expect merged != saved and merged != fresh
-  expect "{merged.total()}" == "about 2570732 ± 1712371"
+  expect "{merged.total()}" == "about 2570732 ± 1712371 (small sample: 3)"
 }
 
 test "a sketch is written just as the latest samples were" {

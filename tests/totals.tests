@@ -6,7 +6,7 @@ expect Sketch<Text>.new(1).total() == :exact(0)
 expect "{Total.exact(1500)}" == "exactly 1500"
 
 expect "{Total.estimated(Estimate { weight: 1499.6, standard_error: 20.2, sample_size: 9 })}"
-  == "about 1500 ± 20"
+  == "about 1500 ± 20 (small sample: 9)"
 
 test "totals are exact up to the capacity, and estimated after it" {
   var sketch = Sketch<Text>.new(2)
