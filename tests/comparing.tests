@@ -63,6 +63,21 @@ test "what deleting each would free" {
   expect freed_by_each<Text>([]).is_empty()
 }
 
+test "an empty breakdown that's only an estimate can be told from a certain one" {
+  var big = Sketch<Text>.new(1000), small = Sketch<Text>.new(1000)
+  for hash in 0..1_000_000 { big.add(u64(hash), 1_000_000, "big") }
+  for hash in 1_000_000..1_000_100 { small.add(u64(hash), 1_000_000, "small") }
+  expect small.is_exact() and small.total() == :exact(100_000_000)
+
+  unsure = freed_by_each([big, small])[1]
+  expect not unsure.is_exact() and unsure.totals_by(label => label).is_empty()
+  expect "{unsure.total()}" == "about 0 ± 1012157245 (small sample: 0)"
+
+  sure = freed_by_each([small, small])[each(0, 1)]
+  expect sure.is_exact() and sure.totals_by(label => label).is_empty()
+  expect "{sure.total()}" == "exactly 0"
+}
+
 test "another seed is refused, even in an empty sketch" {
   stranger = Sketch<Text>.new(10, seed: 1)
   expect compare([oak(), elm(), stranger], [ash()]) fails :different_seed
