@@ -249,6 +249,28 @@ pub fn only_in_covered(first: Side, second: Side) -> Total {
   parts.only_first.total()
 }
 
+// Every answer says that it's exact just when every sketch is.
+pub fn all_answers(first: [Sketch<Text>], second: [Sketch<Text>]) -> List<Portion<Text>> {
+  proved require have_one_seed(first + second)
+  spec are_exact = every sketch in first + second { sketch.is_exact() }
+
+  claim succeeds and result.size == 4 + first.size + second.size
+  claim if succeeds {
+    every answer in result { answer.is_exact() == are_exact }
+  }
+
+  parts = compare(first, second)
+  [parts.only_first, parts.shared, parts.only_second, parts.whole] + freed_by_each(first + second)
+}
+
+// An answer that says it's exact, and has an empty breakdown, is exactly 0.
+pub fn total_if_surely_empty(answer: Portion<Text>, groups: Map<Text, Int>) -> Total? {
+  claim if result is some(total) { total == :exact(0) }
+
+  is_empty = answer.totals_by(label => group_in(groups, label)).is_empty()
+  if answer.is_exact() and is_empty { answer.total() } else { none }
+}
+
 // A label of a caller's own.
 pub data Source is Json, Bytes { host: Text, volume: Int }
 pub Source is Ordered
@@ -291,7 +313,7 @@ fn make_every_call<Label: Key + Ordered + Copy + Owned + Json + Bytes<bytes.Anyw
 
   _ = compare(inputs.sides.0, inputs.sides.1) catch error { _ = "{error}" }
   _ = freed_by_each(inputs.sides.0) catch _ {}
-  _ = (inputs.portion.total(), inputs.portion.totals_by(label => label))
+  _ = (inputs.portion.is_exact(), inputs.portion.total(), inputs.portion.totals_by(label => label))
   _ = inputs.portion.total_where(label => inputs.labels.has(label))
 
   _ = (json.encode(sketch), bytes.encode(sketch))

@@ -66,6 +66,7 @@ fn expect_answers_of_model(first: [Stream], second: [Stream], seed: u64) {
   left_out = best_left_out(first + second, seed)
   for answer in Answer.all {
     portion = answer.of(parts)
+    expect portion.is_exact() == (left_out is none)
     expect_breakdown_of_totals(portion)
     for wanted in 0..=4 {
       total = if wanted == 4 {
@@ -199,6 +200,7 @@ fn expect_freed_is_only_first(sketches: [Sketch<u8>]) {
   expect freed.size == sketches.size
   for at, portion in freed {
     only_first = compare([sketches[at]], sketches[..at] + sketches[at + 1..]).only_first
+    expect portion.is_exact() == only_first.is_exact()
     expect all_totals(portion) == all_totals(only_first)
     expect portion.totals_by(label => label) == only_first.totals_by(label => label)
   }
