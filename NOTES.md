@@ -7,7 +7,7 @@
 1. Nothing is counted twice. An item counts once, at its greatest weight.
 2. Repeating an item at a lower weight, or at the same weight and label, never changes the summary.
 3. Merging in any order gives exactly the sketch of the combined stream.
-4. While every distinct item fits, totals are exact and say so. A comparison is exact just when every sketch in it is. No other total is called exact.
+4. While every distinct item fits, totals are exact and say so. A comparison is exact just when every sketch in it is, and each of its answers says whether it is. No other total is called exact.
 5. Estimates are right on average, overall and for any condition on labels. So are a comparison's, also when an item's weight differs between streams.
 6. A sketch holds a fixed number of items, however long its stream is.
 7. If everything on one side of a comparison is also on the other, at least as heavy, its *only* answer is 0, exact or estimated, for any seed and capacities.

@@ -100,7 +100,7 @@ A side is any number of sketches, even none, and stands for their combined strea
 | `.whole` | The greater of its two weights. The other three add up to this. |
 | `freed_by_each(sketches)[n]` | The same as `only_first`, with sketch n on the first side and all the rest on the second. |
 
-Each answer is a `Portion`, which has `total()`, `total_where(matches)` and `totals_by(group_of)`, as a sketch does. An item has the label of its heaviest arrival in any of the sketches, or in a tie the one that sorts first. A breakdown is in ascending order, and leaves out a group that adds nothing.
+Each answer is a `Portion`, which has `is_exact()`, `total()`, `total_where(matches)` and `totals_by(group_of)`, as a sketch does. An item has the label of its heaviest arrival in any of the sketches, or in a tie the one that sorts first. A breakdown is in ascending order, and leaves out a group that adds nothing.
 
 The answers are exact just when every sketch is, even if their merge wouldn't be. Otherwise they're all estimates, each with its own standard error and sample size. Capacities may differ, but both calls fail with `CompareError.different_seed` unless all the seeds are the same. Neither changes a sketch.
 
@@ -108,7 +108,7 @@ The answers are exact just when every sketch is, even if their merge wouldn't be
 - A small stream is beside a huge one. Beside 1 TB at a capacity of 1,000, each sampled block stands for about 1 GB, so a stream of 100 MB will mostly show as 0 ± 1 GB, even if its own sketch is exact. Give the huge stream a greater capacity from the start.
 - The answer is a small part of the streams. A night that adds 3% is about 18% off at a capacity of 1,000. It's the same when many blocks each grow a little.
 
-So an estimate of 0 doesn't show that deleting a stream would lose nothing. Only an exact 0 does.
+**An estimated answer's breakdown may miss groups that truly add something, or be empty.** That small stream's is mostly empty, though it may be the only copy of its data. So neither an estimate of 0 nor an empty breakdown shows that deleting a stream would lose nothing, unless the answer's `is_exact()` is true. Ask the answer, and not the stream's own sketch.
 
 ## Accuracy and speed
 This is priority sampling. An item's priority is its weight divided by a fraction that comes from its hash and the seed. The sketch keeps the `capacity` highest, and one more as the cutoff, and counts each kept item as its weight divided by its chance of beating that cutoff.
@@ -148,7 +148,8 @@ For sketches:
 - These rules still hold for a sketch that has been merged, given another capacity or read back.
 
 For comparisons:
-- `compare` and `freed_by_each` are refused just when two seeds differ. An answer's `total` and `total_where` are called exact just when every sketch is.
+- `compare` and `freed_by_each` are refused just when two seeds differ. An answer's `is_exact()` is true, and its `total`, `total_where` and `totals_by` are called exact, just when every sketch is exact.
+- If an answer is exact and its breakdown is empty, its total is exactly 0.
 - When `compare` is exact, its four overall totals are the true ones.
 - If everything on the first side is also on the second, at least as heavy, then `only_first` is exactly 0, or an estimate with a sample size of 0. That such an estimate is 0 is only tested.
 - `freed_by_each` gives an answer for each sketch, in order. A sampled item counts toward that answer just for what it weighs in that sketch beyond its greatest weight in the others.
@@ -159,7 +160,7 @@ For both:
 Where the proofs stop:
 - They're for Text labels. The rule about panics is also proved for one record type, but not for your own type of label, or for a function that you pass in.
 - They don't show that a sample is fair. That rests on the priorities, and on which items a comparison samples once a sketch has overflowed.
-- They don't cover which label an item has in a comparison. So a comparison's answers for a condition, and all of its breakdowns, are only tested to be right, even when they're exact.
+- They don't cover which label an item has in a comparison. So a comparison's answers for a condition, and the groups and numbers in its breakdowns, are only tested to be right, even when they're exact.
 - The proof of reading back goes through `SavedSketch`, the record that a file holds. That saving and reading a `Sketch` directly does the same is only tested. So is that a checksum is written, and that it catches damage.
 - They're about the Total that's returned, and not what it prints or what `.value()` gives.
 - Your program doesn't have to repeat them, but nor can it use them. One that says `must not panic` can't add to a sketch, merge it, total it, change its capacity or read it from a file. `must only panic explicitly` works.

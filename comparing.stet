@@ -132,6 +132,10 @@ pub fn freed_by_each<Label: Key + Ordered + Copy + Owned>(
   freed
 }
 
+// Whether every sketch in the comparison was exact. Only then does a total of 0, or an empty
+// breakdown, show that there's nothing here.
+pub fn Portion.is_exact(self) -> Bool { @cutoff is none }
+
 pub fn Portion.total(self) -> Total {
   claim @is_total_where(result, _ => true)
 
@@ -154,13 +158,21 @@ pub fn Portion.total_where(self, matches: fn(Label) -> Bool) -> Total {
   total_of_excesses(excesses, @cutoff)
 }
 
-// A total for each group of labels that adds anything, in ascending order of group.
+// A total for each group of labels that adds anything, in ascending order of group. Unless this is
+// exact, any or all of those groups may be missing, since none of their items were sampled.
 pub fn Portion.totals_by<Label, Group: Key + Ordered + Copy + Owned>(
   self,
   group_of: fn(Label) -> Group,
 ) -> Map<Group, Total> {
+  claim every _, total in result { (total is :exact(_)) == @is_exact() }
+  claim if @is_exact() {
+    every _, piece in @pieces { result.has(group_of(piece.label)) }
+  }
+
   var excesses = Map<Group, List<Excess>>()
   for _, piece in @pieces {
+    invariant every hash, each in @pieces { _rest.has(hash) or excesses.has(group_of(each.label)) }
+
     excesses.get_or_insert(group_of(piece.label), []).push(piece.excess)
   }
 
