@@ -1,0 +1,105 @@
+#!/bin/sh
+# A separate program saves a sketch as the README shows, and its later versions change the label's
+# type. Each has to give the right breakdown of the old file, or else not build.
+set -eu
+
+package=$PWD
+folder=$(mktemp -d)
+trap 'rm -rf "$folder"' EXIT
+
+fail() { echo "$format: $*" >&2; exit 1; }
+
+# Starts a program that saves in just one format, so that the other can't be what stops a build.
+start() {
+  cd "$folder"
+  stet new "$module$1" tool empty > /dev/null
+  cd "$module$1"
+  stet add "$package" local/uniqueweight > /dev/null 2>&1
+}
+
+# Writes the program, given its label's declarations and the field that holds the age. It loads the
+# file in its argument or makes a new sketch, prints a breakdown, and prints the file that it saves.
+write() {
+  sed "s/Json, Bytes/$format/" > src/main.stet <<END
+import codec
+import $module { $format }
+import local/uniqueweight { Sketch }
+
+$1
+Source is Ordered
+
+fn main() {
+  var sketch = Sketch<Source>.new(10)
+  if Env.args() is [hex] {
+    file = codec.from_hex(hex) else panic("it should be hex")
+    sketch = $module.try_decode<Sketch<Source>>($contents) else panic("it should be read")
+  } else {
+    sketch.add(1, 100, Source { host: "oak", $2: 2 })
+  }
+
+  for age, total in sketch.totals_by(source => source.$2) { Console.print("{age}: {total}") }
+  Console.print(codec.hex($module.encode(sketch)))
+}
+END
+}
+
+# Confirms whatever stet offers to take as the same, as the README advises.
+accept() {
+  stet accept src/main.stet $(stet check 2>&1 | grep -o '[^ ]*:same' | sort -u) > log 2>&1 \
+    || fail "it wasn't accepted: $(cat log)"
+}
+
+# Runs the program on a file, if one is given, and leaves what it saves in $saved.
+expect_breakdown() {
+  expected=$1
+  shift
+  stet run src/main.stet -- "$@" > printed
+  [ "$(sed '$d' printed)" = "$expected" ] || fail "expected $expected, but got $(sed '$d' printed)"
+  saved=$(tail -n 1 printed)
+}
+
+expect_no_build() {
+  if stet build > log 2>&1; then fail "it built, though $1"; fi
+  grep -q old-bytes log || fail "the build stopped for another reason: $(cat log)"
+}
+
+first='data Source { host: Text, age: u32 }'
+
+second='data Source { host: Text, age: Int }
+Source is Json, Bytes {
+  version = 2
+  fn upgrade(take old: SourceV1) -> Source { Source { host: old.host, age: Int(old.age) * 7 } }
+}
+
+data SourceV1 is Json, Bytes { host: Text, age: u32 }'
+
+try_changes() {
+  start _changes
+  write "$first" age
+  accept
+  expect_breakdown '2: exactly 100'
+  first_file=$saved
+
+  write 'data Source { host: Text, weeks: u32 = 0 }' weeks
+  expect_no_build 'a field was renamed'
+
+  write "$second" age
+  accept
+  expect_breakdown '14: exactly 100' "$first_file"
+  expect_breakdown '14: exactly 100' "$saved"
+}
+
+try_format() {
+  format=$1 module=$2 contents=$3
+  try_changes
+}
+
+try_format Json json 'file.utf8_lossy()' &
+json_job=$!
+try_format Bytes bytes file &
+bytes_job=$!
+
+status=0
+wait $json_job || status=1
+wait $bytes_job || status=1
+exit $status
