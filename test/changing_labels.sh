@@ -73,6 +73,14 @@ Source is Json, Bytes {
 
 data SourceV1 is Json, Bytes { host: Text, age: u32 }'
 
+third='data Source { host: Text, days: Int }
+Source is Json, Bytes {
+  version = 3
+  fn upgrade(take old: SourceV2) -> Source { Source { host: old.host, days: old.age / 2 } }
+}
+
+'$(echo "$second" | sed 's/Source /SourceV2 /g')
+
 try_changes() {
   start _changes
   write "$first" age
@@ -82,11 +90,28 @@ try_changes() {
 
   write 'data Source { host: Text, weeks: u32 = 0 }' weeks
   expect_no_build 'a field was renamed'
+  write 'data Source { host: Text, age: u8 }' age
+  expect_no_build 'a field was narrowed'
+  write 'data Source { host: Text, age: u32 } where age != 3' age
+  expect_no_build 'some labels were ruled out'
+
+  write 'data Source { host: Text, weeks: u32 = 0 }
+Source is Json, Bytes { weeks as "age" }' weeks
+  expect_breakdown '2: exactly 100' "$first_file"
+  write 'data Source { host: Text, age: u32, disk: u8 = 0 }' age
+  expect_breakdown '2: exactly 100' "$first_file"
 
   write "$second" age
   accept
   expect_breakdown '14: exactly 100' "$first_file"
   expect_breakdown '14: exactly 100' "$saved"
+  second_file=$saved
+
+  write "$third" days
+  accept
+  expect_breakdown '7: exactly 100' "$first_file"
+  expect_breakdown '7: exactly 100' "$second_file"
+  expect_breakdown '7: exactly 100' "$saved"
 }
 
 try_format() {

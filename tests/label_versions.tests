@@ -1,0 +1,84 @@
+// A label that an earlier version of a program saved has to go through each later upgrade just
+// once. test/changing_labels.sh tries that on a program that really changes.
+
+import bytes { Bytes }
+import json { Json }
+import uniqueweight { Sketch }
+import ./model { Arrival, SmallCapacity }
+
+data Weeks is Json, Bytes { age: u8 }
+Weeks is Ordered
+
+data Days { age: u16 }
+Days is Ordered
+
+Days is Json, Bytes {
+  version = 2
+  fn upgrade(take old: Weeks) -> Days { Days { age: u16(old.age) * 7 } }
+}
+
+data Hours { age: u32 }
+Hours is Ordered
+
+Hours is Json, Bytes {
+  version = 3
+  fn upgrade(take old: Days) -> Hours { Hours { age: u32(old.age) * 24 } }
+}
+
+// These save and load as the README shows.
+fn save<Label: Key + Ordered + Copy + Owned + Json + Bytes<bytes.Anywhere>>(
+  sketch: Sketch<Label>,
+  is_json: Bool,
+) -> List<u8> {
+  if is_json { json.encode(sketch).into_bytes() } else { bytes.encode(sketch) }
+}
+
+fn load<Label: Key + Ordered + Copy + Owned + Json + Bytes<bytes.Anywhere>>(
+  file: [u8],
+  is_json: Bool,
+) -> Sketch<Label> {
+  if is_json { return json.decode<Sketch<Label>>(file) }
+  bytes.try_decode<Sketch<Label>>(file) else panic("it should be read")
+}
+
+// Each run of the program adds some arrivals to its file.
+type Run = List<Arrival>
+
+test "an old label is upgraded just once, however often it's saved and read again" (
+  first: Run,
+  with_days: List<Run>,
+  with_hours: List<Run>,
+  capacity: SmallCapacity,
+  seed: u64,
+  is_json: Bool,
+) {
+  var weeks = Sketch<Weeks>.new(capacity, seed)
+  for item in first { weeks.add(item.hash, item.weight, Weeks { age: item.label }) }
+  var file = save(weeks, is_json)
+
+  for run in with_days {
+    var days = load<Days>(file, is_json)
+    for item in run {
+      days.add(item.hash, item.weight, Days { age: u16(item.label) * 7 })
+    }
+
+    file = save(days, is_json)
+  }
+
+  for run in with_hours {
+    var hours = load<Hours>(file, is_json)
+    add_in_hours(edit hours, run)
+    file = save(hours, is_json)
+  }
+
+  // This has had the latest label from the start, and was never saved.
+  var expected = Sketch<Hours>.new(capacity, seed)
+  for run in [first] + with_days + with_hours { add_in_hours(edit expected, run) }
+  expect load<Hours>(file, is_json) == expected
+}
+
+fn add_in_hours(edit sketch: Sketch<Hours>, run: Run) {
+  for item in run {
+    sketch.add(item.hash, item.weight, Hours { age: u32(item.label) * 168 })
+  }
+}
