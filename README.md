@@ -33,11 +33,63 @@ fn main() {
 | `totals_by(group_of)` | Returns a Map with a total for each group of labels in the sample. A light group may be missing from an estimate. |
 | `is_exact()`, `items()`, `==` | Say whether everything has fit, list the items that are held, and compare two sketches. |
 
-To save a sketch or send it to another machine, use `json.encode` and `json.decode<Sketch<Text>>`, or `bytes.encode` and `bytes.try_decode<Sketch<Text>>`. A checksum covers the capacity, the seed and each hash and weight, so a damaged file is refused rather than given another overall total. It doesn't cover labels, whose type you may change, so a damaged label can move an item to another group, even in a breakdown that's labeled exact.
-
-Files from earlier releases are still read, but aren't fully protected until they've been saved again. The first wrote no checksum, and the second wrote one that a damaged byte can, rarely, switch off. Those releases can read today's JSON but not today's bytes, so upgrade the machines that read sketches first. If your program saved sketches with one, `stet check` will say that they may not be read as they were. They are, so run the `stet accept` command that it prints, with the words that end in `:same`.
-
 **The hash alone identifies an item.** Use a 64-bit hash such as `xxh.xxh64`, the first eight bytes of a longer one, or a plain id. An item has one label: that of its heaviest arrival, or in a tie the one that sorts first. So a block that two hosts share counts for only one of them in a breakdown by host. To find how much each holds, or what they share, keep a sketch for each, as the demo does.
+
+## Saving a sketch
+To save a sketch or send it to another machine, put it in a record of your own whose line says `is_saved = true`. Then run `stet accept`, and commit the folder saved/ that it writes.
+
+```stet
+import bytes { Bytes }
+import json { Json }
+import local/uniqueweight { LoadError, SavedSketch, Sketch }
+
+data Source { host: Text, age: u32 }
+Source is Ordered
+
+// This is the whole file. It can have more fields, and needs just the format that you use.
+data Usage { sketch: SavedSketch<Source> }
+Usage is Json, Bytes { is_saved = true }
+
+fn main() {
+  var sketch = Sketch<Source>.new(10)
+  sketch.add(1, 100, Source { host: "oak", age: 2 })
+
+  json_file = json.encode(Usage { sketch: sketch.to_saved() })
+  from_json = json.decode_saved<Usage>(json_file).sketch.load()
+
+  bytes_file = bytes.encode(Usage { sketch: sketch.to_saved() })
+  usage = bytes.try_decode<Usage>(bytes_file) else fail LoadError.damaged
+  from_bytes = usage.sketch.load()
+
+  Console.print("{from_json.total()}, {from_bytes.total()}")  // exactly 100, exactly 100
+}
+```
+
+A checksum covers the capacity, the seed and each hash and weight, so a damaged file is refused rather than given another overall total. It doesn't cover labels, whose type you may change, so a damaged label can move an item to another group, even in a breakdown that's labeled exact.
+
+Files from earlier releases are still read, but aren't fully protected until they've been saved again. The first wrote no checksum, and the second wrote one that a damaged byte can, rarely, switch off. Those releases can read today's JSON but not today's bytes, so upgrade the machines that read sketches first.
+
+### Changing a label's type
+Saved that way, renaming, dropping or narrowing a label's field stops the build, and the error says what to write. You can add a field that has a default. To change what a field means, give the label a new version, keep its old declaration, and run `stet accept` again:
+
+```stet
+data Source { host: Text, age: Int }  // The age was in weeks, and is now in days.
+Source is Ordered
+Source is Json, Bytes {
+  version = 2
+  fn upgrade(take old: SourceV1) -> Source { Source { host: old.host, age: Int(old.age) * 7 } }
+}
+
+data SourceV1 is Json, Bytes { host: Text, age: u32 }
+```
+
+An old label is upgraded just once, however often it's saved and read again.
+
+**When confirming is safe.** `stet check` may offer a `stet accept` command with words that end in `:same`. That converts nothing, and nothing checks that you're right. The changes above need none. It's safe in these cases:
+- You've moved to a newer release of this package, and have changed none of your own saved types since your last accept. Do those two in separate steps.
+- It says that your label "has a new version, but it may also be saved where versions aren't written", as it does if the label already had a line for Bytes. Confirm that only if every file and message that has the label is a record like Usage.
+
+If it offers `Sketch:same` after you've changed a label, your program still saves or reads a `Sketch` directly. Don't confirm that, but move those files over first.
 
 ## Changing a capacity
 `set_capacity` gives the sketch that the same stream and seed would have given at the new capacity. Memory is still only used as items arrive.

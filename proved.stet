@@ -179,18 +179,17 @@ pub fn breakdown_of(
 fn group_in(groups: Map<Text, Int>, label: Text) -> Int { groups.get(label) else 0 }
 
 // A sketch that's read back is still the sketch of its stream, so the claims above hold for it too.
-// A format writes a sketch's stand-in, and these make the same two calls that it does.
 pub fn read_back(sketch: Sketch<Text>, stream: [Arrival], is_json: Bool) -> Sketch<Text>? {
   proved require sketch.is_sketch_of(stream)
   claim result is some(loaded) and loaded == sketch and loaded.is_sketch_of(stream)
 
   saved = try if is_json {
-    json.try_decode<SavedSketch<Text>>(json.encode(sketch.stand_in()))
+    json.try_decode<SavedSketch<Text>>(json.encode(sketch.to_saved()))
   } else {
-    bytes.try_decode<SavedSketch<Text>>(bytes.encode(sketch.stand_in()))
+    bytes.try_decode<SavedSketch<Text>>(bytes.encode(sketch.to_saved()))
   }
 
-  loaded = try Sketch<Text>.from_stand_in(saved)
+  loaded = saved.load() catch _ { return none }
   proof items_stand_for_stream(sketch, loaded, sketch.items(), stream)
   loaded
 }
@@ -294,6 +293,7 @@ pub data Inputs<Label: Key + Ordered + Copy + Owned> {
   capacity: Int,
   labels: Set<Label>,
   file: List<u8>,
+  saved: SavedSketch<Label>,
 }
 
 // Each of the package's public functions belongs here.
@@ -319,4 +319,9 @@ fn make_every_call<Label: Key + Ordered + Copy + Owned + Json + Bytes<bytes.Anyw
   _ = (json.encode(sketch), bytes.encode(sketch))
   _ = json.decode<Sketch<Label>>(inputs.file) catch _ {}
   _ = bytes.try_decode<Sketch<Label>>(inputs.file)
+
+  _ = (json.encode(sketch.to_saved()), bytes.encode(sketch.to_saved()))
+  _ = json.decode_saved<SavedSketch<Label>>(inputs.file) catch _ {}
+  _ = bytes.try_decode<SavedSketch<Label>>(inputs.file)
+  _ = inputs.saved.load() catch error { _ = "{error}" }
 }

@@ -131,6 +131,24 @@ pub Sketch<Label> is StandIn {
   }
 }
 
+// Why a saved sketch couldn't be loaded.
+pub type LoadError = damaged
+
+pub LoadError is Shown {
+  fn text(self) -> Text { "the saved sketch is damaged" }
+}
+
+// Save this in a record of your own whose line says `is_saved = true`. Only then does Stet check
+// changes to the label's type and run its upgrades. A Sketch in that record would be written alike,
+// but Stet can't see through one, and would ask you to vouch for each change.
+pub fn Sketch.to_saved(self) -> SavedSketch<Label> { @stand_in() }
+
+// Accepts just what reading a Sketch directly does.
+pub fn SavedSketch.load<Label: Key + Ordered + Copy + Owned>(take self) -> Sketch<Label>
+    fails LoadError {
+  Sketch<Label>.from_stand_in(self) else fail :damaged
+}
+
 // Covers all that the overall total depends on. Labels are left out, since their type is the
 // caller's, and a new field in it would otherwise make every saved sketch look damaged.
 fn checksum_of<Label>(capacity: Capacity, seed: u64, items: [Item<Label>]) -> u64 {

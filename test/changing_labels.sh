@@ -23,30 +23,31 @@ write() {
   sed "s/Json, Bytes/$format/" > src/main.stet <<END
 import codec
 import $module { $format }
-import local/uniqueweight { Sketch }
+import local/uniqueweight { SavedSketch, Sketch }
 
 $1
 Source is Ordered
+
+$record
 
 fn main() {
   var sketch = Sketch<Source>.new(10)
   if Env.args() is [hex] {
     file = codec.from_hex(hex) else panic("it should be hex")
-    sketch = $module.try_decode<Sketch<Source>>($contents) else panic("it should be read")
+    sketch = ($read_usage).sketch.load()
   } else {
     sketch.add(1, 100, Source { host: "oak", $2: 2 })
   }
 
   for age, total in sketch.totals_by(source => source.$2) { Console.print("{age}: {total}") }
-  Console.print(codec.hex($module.encode(sketch)))
+  Console.print(codec.hex($module.encode(Usage { sketch: sketch.to_saved() })))
 }
 END
 }
 
-# Confirms whatever stet offers to take as the same, as the README advises.
+# Records the saved types, and confirms just the words that are given.
 accept() {
-  stet accept src/main.stet $(stet check 2>&1 | grep -o '[^ ]*:same' | sort -u) > log 2>&1 \
-    || fail "it wasn't accepted: $(cat log)"
+  stet accept src/main.stet "$@" > log 2>&1 || fail "it wasn't accepted: $(cat log)"
 }
 
 # Runs the program on a file, if one is given, and leaves what it saves in $saved.
@@ -63,15 +64,10 @@ expect_no_build() {
   grep -q old-bytes log || fail "the build stopped for another reason: $(cat log)"
 }
 
-first='data Source { host: Text, age: u32 }'
-
-second='data Source { host: Text, age: Int }
-Source is Json, Bytes {
-  version = 2
-  fn upgrade(take old: SourceV1) -> Source { Source { host: old.host, age: Int(old.age) * 7 } }
-}
-
-data SourceV1 is Json, Bytes { host: Text, age: u32 }'
+# These come from the README, so that it's what is tested.
+record=$(grep -A 1 '^data Usage ' README.md)
+first=$(grep '^data Source .*u32' README.md)
+second=$(sed -n '/^data Source .*Int/,/^data SourceV1/p' README.md | grep -v 'is Ordered')
 
 third='data Source { host: Text, days: Int }
 Source is Json, Bytes {
@@ -108,20 +104,20 @@ Source is Json, Bytes { weeks as "age" }' weeks
   second_file=$saved
 
   write "$third" days
-  accept
+  if [ "$format" = Bytes ]; then accept src/main.Source:same; else accept; fi
   expect_breakdown '7: exactly 100' "$first_file"
   expect_breakdown '7: exactly 100' "$second_file"
   expect_breakdown '7: exactly 100' "$saved"
 }
 
 try_format() {
-  format=$1 module=$2 contents=$3
+  format=$1 module=$2 read_usage=$3
   try_changes
 }
 
-try_format Json json 'file.utf8_lossy()' &
+try_format Json json 'json.decode_saved<Usage>(file)' &
 json_job=$!
-try_format Bytes bytes file &
+try_format Bytes bytes 'bytes.try_decode<Usage>(file) else panic("it should be read")' &
 bytes_job=$!
 
 status=0

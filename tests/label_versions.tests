@@ -3,7 +3,7 @@
 
 import bytes { Bytes }
 import json { Json }
-import uniqueweight { Sketch }
+import uniqueweight { SavedSketch, Sketch }
 import ./model { Arrival, SmallCapacity }
 
 data Weeks is Json, Bytes { age: u8 }
@@ -26,19 +26,25 @@ Hours is Json, Bytes {
 }
 
 // These save and load as the README shows.
+data Usage<Label> { sketch: SavedSketch<Label> }
+Usage<Label: Json> is Json { is_saved = true }
+Usage<Label: Bytes<For>> is Bytes { is_saved = true }
+
 fn save<Label: Key + Ordered + Copy + Owned + Json + Bytes<bytes.Anywhere>>(
   sketch: Sketch<Label>,
   is_json: Bool,
 ) -> List<u8> {
-  if is_json { json.encode(sketch).into_bytes() } else { bytes.encode(sketch) }
+  usage = Usage { sketch: sketch.to_saved() }
+  if is_json { json.encode(usage).into_bytes() } else { bytes.encode(usage) }
 }
 
 fn load<Label: Key + Ordered + Copy + Owned + Json + Bytes<bytes.Anywhere>>(
   file: [u8],
   is_json: Bool,
 ) -> Sketch<Label> {
-  if is_json { return json.decode<Sketch<Label>>(file) }
-  bytes.try_decode<Sketch<Label>>(file) else panic("it should be read")
+  if is_json { return json.decode_saved<Usage<Label>>(file).sketch.load() }
+  usage = bytes.try_decode<Usage<Label>>(file) else panic("it should be read")
+  usage.sketch.load()
 }
 
 // Each run of the program adds some arrivals to its file.
