@@ -87,9 +87,21 @@ An old label is upgraded just once, however often it's saved and read again.
 
 **When confirming is safe.** `stet check` may offer a `stet accept` command with words that end in `:same`. That converts nothing, and nothing checks that you're right. The changes above need none. It's safe in these cases:
 - You've moved to a newer release of this package, and have changed none of your own saved types since your last accept. Do those two in separate steps.
-- It says that your label "has a new version, but it may also be saved where versions aren't written", as it does if the label already had a line for Bytes. Confirm that only if every file and message that has the label is a record like Usage.
+- It says that your label "has a new version, but it may also be saved where versions aren't written", as it does if the label already had a line for Bytes. Confirm that only if the outermost type of every file that has the label says `is_saved`. No upgrade runs in any other, even inside a Usage.
 
-If it offers `Sketch:same` after you've changed a label, your program still saves or reads a `Sketch` directly. Don't confirm that, but move those files over first.
+If it offers `Sketch:same` after you've changed a label, your program still saves or reads a `Sketch` itself. Don't confirm that, but undo the change, and move those files over first.
+
+**What can't be caught.** These build, and can give a wrong breakdown that's called exact:
+- A change of meaning with no new version, such as weeks becoming days, two values of one type trading places in a record or a tuple, or a Text label that's spelled differently.
+- A change that's made before your first `stet accept`, or in another program that reads your files.
+- A change while some JSON is still saved or read as a `Sketch` by itself. No upgrade runs there.
+
+### Moving existing files over
+A `Sketch` can still be written and read by itself, but that file doesn't say which version its labels are. Move such files before you change the label:
+1. Add Usage, and run `stet accept`. Read each file as before, with `json.decode<Sketch<Source>>` or `bytes.try_decode<Sketch<Source>>`, and save it as a Usage. If the label has already changed, do this with the declaration that wrote the file. Don't wrap the old text by hand, since its labels would be taken for version 1.
+2. Keep that build for old backups, and delete the old way of reading from your program, which then refuses a file that wasn't moved. For bytes, `stet check` asks whether anything has to read a `Sketch`. Once every file has been moved, accept the word that ends in `Sketch:lost`.
+
+If your files already hold a `Sketch` inside a record that says `is_saved`, they needn't be moved. Change that field to a `SavedSketch`, which is written alike. Change nothing else in that step, and it's safe to confirm.
 
 ## Changing a capacity
 `set_capacity` gives the sketch that the same stream and seed would have given at the new capacity. Memory is still only used as items arrive.

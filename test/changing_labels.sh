@@ -28,19 +28,19 @@ import local/uniqueweight { SavedSketch, Sketch }
 $1
 Source is Ordered
 
-$record
+$declared
 
 fn main() {
   var sketch = Sketch<Source>.new(10)
   if Env.args() is [hex] {
     file = codec.from_hex(hex) else panic("it should be hex")
-    sketch = ($read_usage).sketch.load()
+    sketch = $reads
   } else {
     sketch.add(1, 100, Source { host: "oak", $2: 2 })
   }
 
   for age, total in sketch.totals_by(source => source.$2) { Console.print("{age}: {total}") }
-  Console.print(codec.hex($module.encode(Usage { sketch: sketch.to_saved() })))
+  Console.print(codec.hex($module.encode($writes)))
 }
 END
 }
@@ -48,6 +48,11 @@ END
 # Records the saved types, and confirms just the words that are given.
 accept() {
   stet accept src/main.stet "$@" > log 2>&1 || fail "it wasn't accepted: $(cat log)"
+}
+
+# Stet takes anything with a line for Bytes to be saved, so some questions only come up there.
+accept_in_bytes() {
+  if [ "$format" = Bytes ]; then accept "$1"; else accept; fi
 }
 
 # Runs the program on a file, if one is given, and leaves what it saves in $saved.
@@ -77,8 +82,13 @@ Source is Json, Bytes {
 
 '$(echo "$second" | sed 's/Source /SourceV2 /g')
 
+save_in_record() {
+  declared=$record reads="($read_usage).sketch.load()" writes='Usage { sketch: sketch.to_saved() }'
+}
+
 try_changes() {
   start _changes
+  save_in_record
   write "$first" age
   accept
   expect_breakdown '2: exactly 100'
@@ -104,20 +114,49 @@ Source is Json, Bytes { weeks as "age" }' weeks
   second_file=$saved
 
   write "$third" days
-  if [ "$format" = Bytes ]; then accept src/main.Source:same; else accept; fi
+  accept_in_bytes src/main.Source:same
   expect_breakdown '7: exactly 100' "$first_file"
   expect_breakdown '7: exactly 100' "$second_file"
   expect_breakdown '7: exactly 100' "$saved"
 }
 
-try_format() {
-  format=$1 module=$2 read_usage=$3
-  try_changes
+# This program began by saving a Sketch directly, and follows the README's steps to move its file.
+try_moving() {
+  start _moving
+  declared='' reads=$read_sketch writes=sketch
+  write "$first" age
+  accept
+  expect_breakdown '2: exactly 100'
+  direct_file=$saved
+
+  save_in_record
+  reads=$read_sketch
+  write "$first" age
+  accept
+  expect_breakdown '2: exactly 100' "$direct_file"
+  moved_file=$saved
+
+  save_in_record
+  write "$first" age
+  accept_in_bytes from_deps/local_uniqueweight/uniqueweight.Sketch:lost
+
+  write "$second" age
+  accept
+  expect_breakdown '14: exactly 100' "$moved_file"
+  expect_breakdown '14: exactly 100' "$saved"
+  if stet run src/main.stet -- "$direct_file" > log 2>&1; then fail 'an unmoved file was read'; fi
 }
 
-try_format Json json 'json.decode_saved<Usage>(file)' &
+try_format() {
+  format=$1 module=$2 read_usage=$3 read_sketch=$4
+  try_changes
+  try_moving
+}
+
+try_format Json json 'json.decode_saved<Usage>(file)' 'json.decode<Sketch<Source>>(file)' &
 json_job=$!
-try_format Bytes bytes 'bytes.try_decode<Usage>(file) else panic("it should be read")' &
+try_format Bytes bytes 'bytes.try_decode<Usage>(file) else panic("refused")' \
+  'bytes.try_decode<Sketch<Source>>(file) else panic("refused")' &
 bytes_job=$!
 
 status=0

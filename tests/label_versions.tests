@@ -88,3 +88,19 @@ fn add_in_hours(edit sketch: Sketch<Hours>, run: Run) {
     sketch.add(item.hash, item.weight, Hours { age: u32(item.label) * 168 })
   }
 }
+
+test "a label that was saved directly at a later version isn't upgraded when it's moved" {
+  var sketch = Sketch<Days>.new(10)
+  sketch.add(1, 100, Days { age: 14 })
+
+  is_json = each(true, false)
+  direct = if is_json {
+    json.try_decode<Sketch<Days>>(json.encode(sketch))
+  } else {
+    bytes.try_decode<Sketch<Days>>(bytes.encode(sketch))
+  }
+
+  moved = save(direct else panic("it should be read"), is_json)
+  expect load<Days>(moved, is_json) == sketch
+  expect load<Hours>(moved, is_json).items()[0].label == Hours { age: 14 * 24 }
+}
