@@ -18,7 +18,7 @@ fn sketch_of_blocks(from: Int, to: Int) -> Sketch<Text> {
 }
 
 // The sketch of the first `block_count` blocks, in both formats.
-data Sample { block_count: Int, json: Text, hex: Text }
+pub data Sample { block_count: Int, json: Text, hex: Text }
 
 // The first release wrote no checksum.
 const first_exact = Sample {
@@ -28,7 +28,7 @@ const first_exact = Sample {
   hex: "83f60991a5e9eca20314b919ce6ae10019e803446d61696c1ff1debc9a7856341219e90344636f64650307",
 }
 
-const first_estimated = Sample {
+pub const first_estimated = Sample {
   block_count: 1000,
   json: `{"capacity":3,"seed":7,"items":[`
     + `{"hash":5493030457504611757,"weight":1637,"label":"code"},`
@@ -48,7 +48,7 @@ const second_exact = Sample {
     + "1fa272c0918b15ecfd07",
 }
 
-const second_estimated = Sample {
+pub const second_estimated = Sample {
   block_count: 1000,
   json: `{"capacity":3,"seed":7,"items":[`
     + `{"hash":5493030457504611757,"weight":1637,"label":"code"},`
@@ -70,7 +70,7 @@ const third_exact = Sample {
     + "031fa272c0918b15ecfd1fa272c0918b15ecfd07",
 }
 
-const third_estimated = Sample {
+pub const third_estimated = Sample {
   block_count: 1000,
   json: `{"capacity":3,"seed":7,"items":[`
     + `{"hash":5493030457504611757,"weight":1637,"label":"code"},`
@@ -84,6 +84,10 @@ const third_estimated = Sample {
 }
 
 fn Sample.bytes(self) -> List<u8> { codec.from_hex(@hex) else panic("it should be hex") }
+
+pub fn Sample.file(self, is_json: Bool) -> List<u8> {
+  if is_json { copy @json.bytes } else { @bytes() }
+}
 
 // Each test that calls this runs once for each format.
 fn Sample.read(self) -> Sketch<Text> {
