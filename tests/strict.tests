@@ -1,8 +1,9 @@
 // A file with no checksum can be damaged into a wrong exact total, so strict reading refuses it.
 
-import bytes
-import json
-import uniqueweight { Sketch }
+import bytes { Bytes }
+import json { Json }
+import uniqueweight { SavedSketch, Sketch }
+import ./model { Arrival, SmallCapacity }
 import ./old_files { first_estimated, second_estimated, third_estimated }
 
 fn read(file: [u8], is_json: Bool) -> Sketch<Text>? {
@@ -16,8 +17,23 @@ fn read(file: [u8], is_json: Bool) -> Sketch<Text>? {
 // So far there's only one way to read.
 fn read_strictly(file: [u8], is_json: Bool) -> Sketch<Text>? { read(file, is_json) }
 
-fn write(sketch: Sketch<Text>, is_json: Bool) -> List<u8> {
-  if is_json { json.encode(sketch).into_bytes() } else { bytes.encode(sketch) }
+// This is the record that the README has you save.
+data Usage { sketch: SavedSketch<Text> }
+Usage is Json, Bytes { is_saved = true }
+
+fn read_usage(file: [u8], is_json: Bool) -> Usage? {
+  if not is_json { return bytes.try_decode<Usage>(file) }
+  json.decode_saved<Usage>(file) catch _ { return none }
+}
+
+fn load(saved: SavedSketch<Text>) -> Sketch<Text>? {
+  saved.load() catch _ { return none }
+}
+
+fn load_strictly(saved: SavedSketch<Text>) -> Sketch<Text>? { load(saved) }
+
+fn write<T: Json + Bytes<bytes.Anywhere>>(value: T, is_json: Bool) -> List<u8> {
+  if is_json { json.encode(value).into_bytes() } else { bytes.encode(value) }
 }
 
 test "a first-release file whose capacity has grown only fools ordinary reading" {
@@ -65,4 +81,69 @@ test "one checksum is enough" {
 test "an empty sketch passes strict reading" {
   (sketch, is_json) = (Sketch<Text>.new(3), each(true, false))
   expect read_strictly(write(sketch, is_json), is_json) == sketch
+}
+
+type Checksum = kept | lost | changed(u64)
+type Damage = capacity(SmallCapacity) | seed(u64) | lost_item | repeated_item | weight(Size)
+
+fn Damage.apply(self, edit saved: SavedSketch<Text>) {
+  match self {
+    :capacity(capacity) => saved.capacity = capacity
+    :seed(seed) => saved.seed = seed
+    :lost_item => _ = saved.items.pop()
+    :repeated_item => saved.items += copy saved.items.first_items(1)
+    :weight(weight) => if not saved.items.is_empty() { saved.items[0].weight = weight }
+  }
+}
+
+test "strict reading is ordinary reading of a file that has a checksum, and is never fooled" (
+  arrivals: List<Arrival>,
+  capacity: SmallCapacity,
+  seed: u64,
+  damage: Damage?,
+  checksums: (Checksum, Checksum),
+  is_json: Bool,
+) {
+  var sketch = Sketch<Text>.new(capacity, seed)
+  for item in arrivals { sketch.add(item.hash, item.weight, "{item.label}") }
+
+  var saved = sketch.to_saved()
+  if damage is some(it) { it.apply(edit saved) }
+
+  // A file that lacks a field reads as this does.
+  blank = SavedSketch<Text> { capacity, seed, items: [] }
+  match checksums.0 {
+    :kept => {}
+    :lost => saved.checksum = blank.checksum
+    :changed(value) => saved.checksum = value
+  }
+
+  match checksums.1 {
+    :kept => {}
+    :lost => saved.checksum_copy = blank.checksum_copy
+    :changed(value) => saved.checksum_copy = value
+  }
+
+  ordinary = read(write(saved, is_json), is_json)
+  strict = read_strictly(write(saved, is_json), is_json)
+  expect strict is none or strict == sketch
+
+  is_bare = saved.checksum == blank.checksum and saved.checksum_copy == blank.checksum_copy
+  expect strict == if is_bare { none } else { ordinary }
+
+  usage =
+    read_usage(write(Usage { sketch: saved }, is_json), is_json) else panic("it's well formed")
+  expect load(usage.sketch) == ordinary and load_strictly(usage.sketch) == strict
+}
+
+test "no changed byte gets a first-release file past strict reading" {
+  is_json = each(true, false)
+  file = first_estimated.file(is_json)
+  for at in 0..file.size {
+    var damaged = copy file
+    for byte in 0..256 {
+      damaged[at] = u8(byte)
+      expect read_strictly(damaged, is_json) is none
+    }
+  }
 }
