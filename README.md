@@ -55,19 +55,27 @@ fn main() {
   sketch.add(1, 100, Source { host: "oak", age: 2 })
 
   json_file = json.encode(Usage { sketch: sketch.to_saved() })
-  from_json = json.decode_saved<Usage>(json_file).sketch.load()
+  from_json = json.decode_saved<Usage>(json_file).sketch.load_strict()
 
   bytes_file = bytes.encode(Usage { sketch: sketch.to_saved() })
   usage = bytes.try_decode<Usage>(bytes_file) else fail LoadError.damaged
-  from_bytes = usage.sketch.load()
+  from_bytes = usage.sketch.load_strict()
 
   Console.print("{from_json.total()}, {from_bytes.total()}")  // exactly 100, exactly 100
 }
 ```
 
+| Call | What it does |
+|-|-|
+| `sketch.to_saved()` | Returns the `SavedSketch` that a file holds. |
+| `saved.load()` | Ordinary reading, which gives back the sketch. It fails with `LoadError.damaged` if a checksum doesn't match, or if no sketch could hold those items. |
+| `saved.load_strict()` | The same, but it fails with `LoadError.no_checksum` unless the file has at least one of its two checksum fields. |
+
 A checksum covers the capacity, the seed and each hash and weight, so a damaged file is refused rather than given another overall total. It doesn't cover labels, whose type you may change, so a damaged label can move an item to another group, even in a breakdown that's labeled exact.
 
 Files from earlier releases are still read, but aren't fully protected until they've been saved again. The first wrote no checksum, and the second wrote one that a damaged byte can, rarely, switch off. Those releases can read today's JSON but not today's bytes, so upgrade the machines that read sketches first.
+
+**Read strictly, unless you need the first release's files.** Without a checksum, damage can give a wrong exact total: one changed digit made blocks that weigh 1499500 total `exactly 6184`. Saving a file again gives it a checksum, but also hides any damage that it already had. If a file holds just a sketch, read it strictly with `json.decode<SavedSketch<Source>>(file).load_strict()`, or likewise with `bytes.try_decode`. Reading it as a `Sketch` is ordinary reading.
 
 ### Changing a label's type
 Saved that way, renaming, dropping or narrowing a label's field stops the build, and the error says what to write. You can add a field that has a default. To change what a field means, give the label a new version, keep its old declaration, and run `stet accept` again:
@@ -85,8 +93,9 @@ data SourceV1 is Json, Bytes { host: Text, age: u32 }
 
 An old label is upgraded just once, however often it's saved and read again.
 
-**When confirming is safe.** `stet check` may offer a `stet accept` command with words that end in `:same`. That converts nothing, and nothing checks that you're right. The changes above need none. It's safe in these cases:
+**When confirming is safe.** `stet check` may offer a `stet accept` command with words that end in `:same`. That converts nothing, and nothing checks that you're right. The two versions above need none. It's safe in these cases:
 - You've moved to a newer release of this package, and have changed none of your own saved types since your last accept. Do those two in separate steps.
+- You've put a `SavedSketch` where a `Sketch` was, and changed nothing else. The two are written alike.
 - It says that your label "has a new version, but it may also be saved where versions aren't written", as it does if the label already had a line for Bytes. Confirm that only if the outermost type of every file that has the label says `is_saved`. No upgrade runs in any other, even inside a Usage.
 
 If it offers `Sketch:same` after you've changed a label, your program still saves or reads a `Sketch` itself. Don't confirm that, but undo the change, and move those files over first.
@@ -101,7 +110,7 @@ A `Sketch` can still be written and read by itself, but that file doesn't say wh
 1. Add Usage, and run `stet accept`. Read each file as before, with `json.decode<Sketch<Source>>` or `bytes.try_decode<Sketch<Source>>`, and save it as a Usage. If the label has already changed, do this with the declaration that wrote the file. Don't wrap the old text by hand, since its labels would be taken for version 1.
 2. Keep that build for old backups, and delete the old way of reading from your program, which then refuses a file that wasn't moved. For bytes, `stet check` asks whether anything has to read a `Sketch`. Once every file has been moved, accept the word that ends in `Sketch:lost`.
 
-If your files already hold a `Sketch` inside a record that says `is_saved`, they needn't be moved. Change that field to a `SavedSketch`, which is written alike. Change nothing else in that step, and it's safe to confirm.
+If your files already hold a `Sketch` inside a record that says `is_saved`, they needn't be moved. Just change that field to a `SavedSketch`.
 
 ## Changing a capacity
 `set_capacity` gives the sketch that the same stream and seed would have given at the new capacity. Memory is still only used as items arrive.
@@ -208,7 +217,8 @@ For sketches:
 - Merging, in any order or grouping, gives the sketch of the combined stream. It's refused just for another seed or a smaller capacity, and then changes nothing.
 - Changing a capacity gives the sketch that the same stream and seed would have given at the new capacity. It's refused just for a capacity below 1, or for a raise once the sketch has overflowed. A refusal changes nothing, and nor does asking for the same capacity.
 - Lowering a capacity in two steps, in one, or by merging into a new sketch gives equal sketches.
-- What's saved of a sketch, as JSON or bytes, reads back as an equal sketch. A well-formed file is refused just when it has a checksum that doesn't match, or items that no sketch of its capacity could hold.
+- What's saved of a sketch, as JSON or bytes, reads back as an equal sketch, strictly or not. Ordinary reading refuses a well-formed file just when it has a checksum that doesn't match, or items that no sketch of its capacity could hold.
+- Strict reading accepts a well-formed file just when ordinary reading does and it has a checksum, and gives the same sketch.
 - These rules still hold for a sketch that has been merged, given another capacity or read back.
 
 For comparisons:
@@ -225,7 +235,7 @@ Where the proofs stop:
 - They're for Text labels. The rule about panics is also proved for one record type, but not for your own type of label, or for a function that you pass in.
 - They don't show that a sample is fair. That rests on the priorities, and on which items a comparison samples once a sketch has overflowed.
 - They don't cover which label an item has in a comparison. So a comparison's answers for a condition, and the groups and numbers in its breakdowns, are only tested to be right, even when they're exact.
-- The proof of reading back goes through `SavedSketch`, the record that a file holds. That saving and reading a `Sketch` directly does the same is only tested. So is that a checksum is written, and that it catches damage.
+- The proof of reading back goes through `SavedSketch`, by itself. That it's the same inside a record of yours, or for a `Sketch` that's saved and read directly, is only tested. So is that a checksum catches damage.
 - They're about the Total that's returned, and not what it prints or what `.value()` gives.
 - Your program doesn't have to repeat them, but nor can it use them. One that says `must not panic` can't add to a sketch, merge it, total it, change its capacity or read it from a file. `must only panic explicitly` works.
 
@@ -239,5 +249,6 @@ Where the proofs stop:
 - No answer is negative, and the three parts add up to the whole. Reordering or repeating a side's sketches changes nothing, to the last bit, and swapping the sides swaps the two `only` answers.
 - `freed_by_each` gives the same totals as `compare`, and stays fast on 200,000 sketches.
 - Fixed files from each release are read and merged, and priorities stay as they were.
-- A file that this release wrote is refused, or keeps all but its labels, after a byte is changed or a run of bytes is lost. That's no defense against someone who forges one, and a file that has lost both of its checksum fields is taken for an old one.
+- A file that this release wrote is refused, or keeps all but its labels, after a byte is changed or a run of bytes is lost. That's no defense against someone who forges one, and ordinary reading takes a file that has lost both of its checksum fields for an old one.
+- Saved as shown above, an old label is upgraded just once, through any number of saves and three versions. A separate program that renames or narrows a label's field doesn't build, and one that follows the steps for moving its files gets the right breakdown.
 - A separate program with record and tuple labels can be released.

@@ -179,7 +179,12 @@ pub fn breakdown_of(
 fn group_in(groups: Map<Text, Int>, label: Text) -> Int { groups.get(label) else 0 }
 
 // A sketch that's read back is still the sketch of its stream, so the claims above hold for it too.
-pub fn read_back(sketch: Sketch<Text>, stream: [Arrival], is_json: Bool) -> Sketch<Text>? {
+pub fn read_back(
+  sketch: Sketch<Text>,
+  stream: [Arrival],
+  is_json: Bool,
+  is_strict: Bool,
+) -> Sketch<Text>? {
   proved require sketch.is_sketch_of(stream)
   claim result is some(loaded) and loaded == sketch and loaded.is_sketch_of(stream)
 
@@ -189,9 +194,24 @@ pub fn read_back(sketch: Sketch<Text>, stream: [Arrival], is_json: Bool) -> Sket
     bytes.try_decode<SavedSketch<Text>>(bytes.encode(sketch.to_saved()))
   }
 
-  loaded = saved.load() catch _ { return none }
+  loaded = try load(saved, is_strict)
   proof items_stand_for_stream(sketch, loaded, sketch.items(), stream)
   loaded
+}
+
+// Strict reading accepts a file just when ordinary reading does and the file has a checksum, and
+// gives the same sketch. A file that lacks both fields has their defaults.
+pub fn load_both_ways(saved: SavedSketch<Text>) -> (Sketch<Text>?, Sketch<Text>?) {
+  spec bare = SavedSketch { capacity: saved.capacity, seed: saved.seed, items: saved.items }
+
+  claim result.0 == Sketch<Text>.from_stand_in(saved)
+  claim result.1 == if saved == bare { none } else { result.0 }
+
+  (load(saved, is_strict: false), load(saved, is_strict: true))
+}
+
+fn load(saved: SavedSketch<Text>, is_strict: Bool) -> Sketch<Text>? {
+  (if is_strict { saved.load_strict() } else { saved.load() }) catch _ { return none }
 }
 
 // Some streams, and the sketch of each.
@@ -324,4 +344,5 @@ fn make_every_call<Label: Key + Ordered + Copy + Owned + Json + Bytes<bytes.Anyw
   _ = json.decode_saved<SavedSketch<Label>>(inputs.file) catch _ {}
   _ = bytes.try_decode<SavedSketch<Label>>(inputs.file)
   _ = inputs.saved.load() catch error { _ = "{error}" }
+  _ = inputs.saved.load_strict() catch error { _ = "{error}" }
 }

@@ -132,10 +132,15 @@ pub Sketch<Label> is StandIn {
 }
 
 // Why a saved sketch couldn't be loaded.
-pub type LoadError = damaged
+pub type LoadError = damaged | no_checksum
 
 pub LoadError is Shown {
-  fn text(self) -> Text { "the saved sketch is damaged" }
+  fn text(self) -> Text {
+    match self {
+      :damaged => "the saved sketch is damaged"
+      :no_checksum => "the saved sketch has no checksum"
+    }
+  }
 }
 
 // Save this in a record of your own whose line says `is_saved = true`. Only then does Stet check
@@ -147,6 +152,14 @@ pub fn Sketch.to_saved(self) -> SavedSketch<Label> { @stand_in() }
 pub fn SavedSketch.load<Label: Key + Ordered + Copy + Owned>(take self) -> Sketch<Label>
     fails LoadError {
   Sketch<Label>.from_stand_in(self) else fail :damaged
+}
+
+// The same, but refuses a file with no checksum, which damage could have turned into the exact
+// sketch of some other stream. Either one of the two is enough.
+pub fn SavedSketch.load_strict<Label: Key + Ordered + Copy + Owned>(take self) -> Sketch<Label>
+    fails LoadError {
+  if @checksum is none and @checksum_copy == no_copy { fail :no_checksum }
+  @load()
 }
 
 // Covers all that the overall total depends on. Labels are left out, since their type is the

@@ -83,7 +83,8 @@ Source is Json, Bytes {
 '$(echo "$second" | sed 's/Source /SourceV2 /g')
 
 save_in_record() {
-  declared=$record reads="($read_usage).sketch.load()" writes='Usage { sketch: sketch.to_saved() }'
+  declared=$record reads="($read_usage).sketch.load_strict()"
+  writes='Usage { sketch: sketch.to_saved() }'
 }
 
 try_changes() {

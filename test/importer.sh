@@ -17,10 +17,13 @@ must only panic explicitly
 
 import bytes { Bytes }
 import json { Json }
-import local/uniqueweight { Sketch, compare, freed_by_each }
+import local/uniqueweight { SavedSketch, Sketch, compare, freed_by_each }
 
 data Source is Json, Bytes { host: Text, folder: Text }
 Source is Ordered
+
+data Usage { sketch: SavedSketch<Source> }
+Usage is Json, Bytes { is_saved = true }
 
 fn main() {
   var oak = Sketch<Source>.new(10), elm = Sketch<Source>.new(10)
@@ -45,6 +48,11 @@ fn main() {
   pairs.set_capacity(1)
   pairs.set_capacity(2) catch error { Console.print("{error}") }
   Console.print("{oak.capacity}, {pairs.capacity}")
+
+  var usage = json.decode_saved<Usage>(json.encode(Usage { sketch: oak.to_saved() }))
+  Console.print("{usage.sketch.load_strict() == oak}, {only_oak.is_exact()}")
+  usage.sketch.capacity = 21
+  _ = usage.sketch.load() catch error { Console.print("{error}") }
 }
 END
 
@@ -58,4 +66,12 @@ exactly 7
 exactly 5
 can't raise the capacity of a sketch that has already overflowed
 20, 1
+true, true
+the saved sketch is damaged
 END
+
+# The README's example of saving has to work as it stands.
+rm -r saved
+sed -n '/^import bytes/,/^}/p' "$package/README.md" > src/main.stet
+stet run src/main.stet > printed
+echo 'exactly 100, exactly 100' | diff - printed

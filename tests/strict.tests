@@ -2,7 +2,7 @@
 
 import bytes { Bytes }
 import json { Json }
-import uniqueweight { SavedSketch, Sketch }
+import uniqueweight { LoadError, SavedSketch, Sketch }
 import ./model { Arrival, SmallCapacity }
 import ./old_files { first_estimated, second_estimated, third_estimated }
 
@@ -14,8 +14,15 @@ fn read(file: [u8], is_json: Bool) -> Sketch<Text>? {
   }
 }
 
-// So far there's only one way to read.
-fn read_strictly(file: [u8], is_json: Bool) -> Sketch<Text>? { read(file, is_json) }
+fn read_strictly(file: [u8], is_json: Bool) -> Sketch<Text>? {
+  saved = try if is_json {
+    json.try_decode<SavedSketch<Text>>(try file.utf8())
+  } else {
+    bytes.try_decode<SavedSketch<Text>>(file)
+  }
+
+  load_strictly(saved)
+}
 
 // This is the record that the README has you save.
 data Usage { sketch: SavedSketch<Text> }
@@ -30,7 +37,9 @@ fn load(saved: SavedSketch<Text>) -> Sketch<Text>? {
   saved.load() catch _ { return none }
 }
 
-fn load_strictly(saved: SavedSketch<Text>) -> Sketch<Text>? { load(saved) }
+fn load_strictly(saved: SavedSketch<Text>) -> Sketch<Text>? {
+  saved.load_strict() catch _ { return none }
+}
 
 fn write<T: Json + Bytes<bytes.Anywhere>>(value: T, is_json: Bool) -> List<u8> {
   if is_json { json.encode(value).into_bytes() } else { bytes.encode(value) }
@@ -82,6 +91,18 @@ test "an empty sketch passes strict reading" {
   (sketch, is_json) = (Sketch<Text>.new(3), each(true, false))
   expect read_strictly(write(sketch, is_json), is_json) == sketch
 }
+
+test "a refusal names its cause" {
+  expect json.decode<SavedSketch<Text>>(first_estimated.json).load_strict() fails :no_checksum
+
+  var saved = json.decode<SavedSketch<Text>>(third_estimated.json)
+  saved.capacity = 7
+  expect saved.load_strict() fails :damaged
+  expect saved.load() fails :damaged
+}
+
+expect "{LoadError.damaged}" == "the saved sketch is damaged"
+expect "{LoadError.no_checksum}" == "the saved sketch has no checksum"
 
 type Checksum = kept | lost | changed(u64)
 type Damage = capacity(SmallCapacity) | seed(u64) | lost_item | repeated_item | weight(Size)
