@@ -33,6 +33,8 @@ fn main() {
 | `totals_by(group_of)` | Returns a Map with a total for each group of labels in the sample. A light group may be missing from an estimate. |
 | `is_exact()`, `items()`, `==` | Say whether everything has fit, list the items that are held, and compare two sketches. |
 
+**Once a sketch has overflowed, its `items()` are only a sample.** They can't be used to raise a capacity, or to change the seed or the labels. A new sketch that's given them takes them for the whole stream, and may call their sum exact.
+
 **The hash alone identifies an item.** Use a 64-bit hash such as `xxh.xxh64`, the first eight bytes of a longer one, or a plain id. An item has one label: that of its heaviest arrival, or in a tie the one that sorts first. So a block that two hosts share counts for only one of them in a breakdown by host. To find how much each holds, or what they share, keep a sketch for each, as the demo does.
 
 ## Saving a sketch
@@ -137,6 +139,8 @@ fn main() {
 Asking for the capacity that a sketch already has always succeeds, and changes nothing. Lowering is the same as merging into a new, smaller sketch. A capacity below 1 fails with `CapacityError.below_one`.
 
 **Raise a capacity before the sketch overflows.** Once `is_exact()` is false, raising fails with `CapacityError.already_overflowed`, since the sketch can't get back the items that a larger one would have kept. That also holds if lowering made it overflow. Such a sketch can still be compared with a larger one, or merged with it at the smaller capacity. To have it at a greater capacity, sketch its stream again.
+
+**Don't get around that refusal by adding the sketch's `items()` to a larger one.** They're only a sample, so they can't raise a capacity, any more than they can change the seed or the labels. A million blocks that weigh 4096000000, sketched at a capacity of 1,000 and rebuilt that way, total `exactly 4100096`.
 
 ## Comparing streams
 `compare` says what two sides share and what's only on each. `freed_by_each` says what deleting each stream would free.

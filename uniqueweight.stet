@@ -349,6 +349,8 @@ pub fn Sketch.totals_by<Label, Group: Key + Ordered + Copy + Owned>(
 }
 
 // Returns the items that the sketch holds, in order of hash. There are at most capacity + 1.
+// Unless the sketch is exact they're only a sample, so a sketch that's rebuilt from them, with
+// another capacity, seed or labels, isn't that of the stream.
 pub fn Sketch.items(self) -> List<Item<Label>> {
   claim is_permutation(result, @held.values())
   claim every at in 1..result.size { result[at - 1].hash < result[at].hash }

@@ -165,3 +165,13 @@ test "lowering in two steps, in one, or by a merge gives the same sketch" (
 
 expect "{CapacityError.below_one}".contains("less than 1")
 expect "{CapacityError.already_overflowed}".contains("overflowed")
+
+// The README warns of this. A new sketch can't know where its arrivals came from.
+test "an overflowed sketch's items are only a sample, which a larger sketch takes for a stream" {
+  var sketch = Sketch<Text>.new(1000), rebuilt = Sketch<Text>.new(10_000)
+  for hash in 0..1_000_000 { sketch.add(u64(hash), 4096, "photos") }
+  expect sketch.set_capacity(10_000) fails :already_overflowed
+
+  for item in sketch.items() { rebuilt.add(item.hash, item.weight, item.label) }
+  expect "{rebuilt.total()}" == "exactly 4100096"
+}
