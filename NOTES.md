@@ -1,7 +1,7 @@
 # Notes
 
 ## Open questions
-- Is it enough to raise a capacity only while the sketch is exact? The ticket "Change a sketch's capacity" asks to raise any sketch's, but one that has overflowed can't get back the items that it dropped. With more room it would call a part of its stream the exact total, or at best stay an estimate though its items fit, and its merges wouldn't give the sketch of the combined stream. Rules 3 to 5 outrank the ticket, so that raise is refused. A host that has outgrown 1,000 still has to be started again to join a store at 10,000, or else the store lowered to 1,000.
+None.
 
 ## Rules that must always hold
 1. Nothing is counted twice. An item counts once, at its greatest weight.
@@ -14,10 +14,13 @@
 8. No answer is negative, and a comparison's three parts add up to the whole, to within float rounding for estimates.
 9. Reordering a side's sketches, or listing one twice on that side, changes no comparison. Swapping the sides only swaps the two *only* answers.
 10. What deleting a sketch would free is *only first*, with it on the first side and all the rest on the second.
-11. Every release reads the files of all those before it.
+11. Every release's ordinary reading accepts the files of all those before it.
 12. Asking for the capacity that a sketch already has succeeds, and changes nothing.
 13. Lowering a capacity in two steps gives the same sketch as lowering it in one.
 14. A sketch whose capacity was changed can be saved, and reads back equal.
+15. A capacity can be raised only while the sketch is exact.
+16. Saved as the README shows, an old label is upgraded just once, however often it's saved and read again.
+17. Strict reading accepts a file just when ordinary reading does and the file has a checksum, and gives the same sketch.
 
 ## Other rules
 - An arrival that weighs 0 doesn't count toward the capacity, and doesn't give its label a place in a breakdown.
@@ -27,3 +30,6 @@
 - An exact sketch never makes a comparison rougher, whatever its capacity.
 - The time to report what each sketch would free doesn't grow with the square of their number.
 - Saved sketches are written alike if they're equal. An item's priority has to stay the same in later releases, or they would no longer merge correctly.
+- A `checksum_copy` that has the value reserved for "no copy" counts as absent, and so does a `checksum` of null.
+- Strict reading of a file with no checksum fails with `no_checksum`, even if its items are damaged too.
+- An upgrade converts just the label that each item has. If it changes how labels sort, ties that were already settled stay as they were.
