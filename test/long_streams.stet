@@ -4,7 +4,7 @@
 
 import bytes
 import splitmix
-import uniqueweight { Sketch }
+import uniqueweight { SavedSketch, Sketch }
 
 // In a rising stream each item is heavier than the one before. A repeated stream and a growing one
 // cycle through twice as many items as fit, and in a growing one they're heavier each time.
@@ -30,6 +30,9 @@ fn arrival(stream: Stream, at: Int, item_count: Int) -> (u64, Int) {
 // Sends a sketch to another machine, which merges it into an empty one and breaks it down.
 fn survives_sharing(sketch: Sketch<Text>) -> Bool {
   received = bytes.try_decode<Sketch<Text>>(bytes.encode(sketch)) else return false
+  saved = bytes.try_decode<SavedSketch<Text>>(bytes.encode(sketch.to_saved())) else return false
+  if saved.load_strict() != sketch { return false }
+
   var merged = Sketch<Text>.new(sketch.capacity)
   merged.merge(received)
   merged == sketch and merged.totals_by(label => label).values() == [sketch.total()]
