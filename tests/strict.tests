@@ -87,6 +87,16 @@ test "one checksum is enough" {
   expect read_strictly(damaged, true) is none and read(damaged, true) is none
 }
 
+test "one checksum is enough inside the caller's record too" {
+  sketch = json.decode<Sketch<Text>>(third_estimated.json)
+  one = without(third_estimated.json, each("checksum", "checksum_copy"))
+  expect json.decode_saved<Usage>(`{"sketch":` + one + "}").sketch.load_strict() == sketch
+
+  bare = json.decode_saved<Usage>(`{"sketch":` + first_estimated.json + "}").sketch
+  expect bare.load_strict() fails :no_checksum
+  expect bare.load() == sketch
+}
+
 test "an empty sketch passes strict reading" {
   (sketch, is_json) = (Sketch<Text>.new(3), each(true, false))
   expect read_strictly(write(sketch, is_json), is_json) == sketch
