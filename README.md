@@ -95,7 +95,7 @@ data SourceV1 is Json, Bytes { host: Text, age: u32 }
 
 An old label is upgraded just once, however often it's saved and read again.
 
-**When confirming is safe.** `stet check` may offer a `stet accept` command with words that end in `:same`. That converts nothing, and nothing checks that you're right. The two versions above need none. It's safe in these cases:
+**When confirming is safe.** `stet check` may offer a `stet accept` command with words that end in `:same`. That converts nothing, and nothing checks that you're right. Going from the first Source above to the second needs none. It's safe in these cases:
 - You've moved to a newer release of this package, and have changed none of your own saved types since your last accept. Do those two in separate steps.
 - You've put a `SavedSketch` where a `Sketch` was, and changed nothing else. The two are written alike.
 - It says that your label "has a new version, but it may also be saved where versions aren't written", as it does if the label already had a line for Bytes. Confirm that only if the outermost type of every file that has the label says `is_saved`. No upgrade runs in any other, even inside a Usage.
@@ -103,7 +103,7 @@ An old label is upgraded just once, however often it's saved and read again.
 If it offers `Sketch:same` after you've changed a label, your program still saves or reads a `Sketch` itself. Don't confirm that, but undo the change, and move those files over first.
 
 **What can't be caught.** These build, and can give a wrong breakdown that's called exact:
-- A change of meaning with no new version, such as weeks becoming days, two values of one type trading places in a record or a tuple, or a Text label that's spelled differently.
+- A change of meaning with no new version, such as weeks becoming days, two values of one type trading names in a record or places in a tuple, or a Text label that's spelled differently.
 - A change that's made before your first `stet accept`, or in another program that reads your files.
 - A change while some JSON is still saved or read as a `Sketch` by itself. No upgrade runs there.
 
