@@ -1,7 +1,7 @@
 import bytes
-import json
 import uniqueweight { CapacityError, Item, Sketch, compare }
 import ./comparing { answers, exactly, labeled }
+import ./formats { Format }
 import ./model { Arrival, SmallCapacity, distinct_items, expected_items, items_of, sketch_of }
 
 fn three_blocks(capacity: Int) -> Sketch<Text> {
@@ -14,15 +14,6 @@ fn photos(capacity: Int) -> Sketch<Text> {
   var sketch = Sketch<Text>.new(capacity, seed: 7)
   for hash in 0..100_000 { sketch.add(u64(hash), 4096, "photos") }
   sketch
-}
-
-fn expect_reads_back(sketch: Sketch<Text>, capacity: Int) {
-  for loaded in [
-    json.try_decode<Sketch<Text>>(json.encode(sketch)),
-    bytes.try_decode<Sketch<Text>>(bytes.encode(sketch)),
-  ] {
-    expect loaded == sketch and loaded?.capacity == capacity
-  }
 }
 
 test "a raised sketch stays exact until its new capacity is full" {
@@ -42,7 +33,9 @@ test "a raised sketch stays exact until its new capacity is full" {
 
   sketch.add(6, 1, "mail")
   expect sketch.total() is :estimated(_)
-  expect_reads_back(sketch, 5)
+  expect each(Format.all).round_trip(sketch) is some(loaded)
+    and loaded == sketch
+    and loaded.capacity == 5
 }
 
 test "a lowered sketch is exact while its items still fit" {
@@ -70,7 +63,9 @@ test "a lowered sketch carries on as if it had always been that small" {
   }
 
   expect sketch == direct
-  expect_reads_back(sketch, 100)
+  expect each(Format.all).round_trip(sketch) is some(loaded)
+    and loaded == sketch
+    and loaded.capacity == 100
 }
 
 test "raising a host's capacity lets it merge into a store, and changes no comparison" {
@@ -94,7 +89,9 @@ test "raising to the largest capacity needs no memory up front" {
   var sketch = Sketch<Text>.new(1)
   sketch.set_capacity(9_223_372_036_854_775_807)
   expect sketch.total() == :exact(0)
-  expect_reads_back(sketch, 9_223_372_036_854_775_807)
+  expect each(Format.all).round_trip(sketch) is some(loaded)
+    and loaded == sketch
+    and loaded.capacity == 9_223_372_036_854_775_807
 }
 
 // Raised, this would say that 100,000 blocks weigh exactly as much as the 1,001 that it holds.
@@ -143,7 +140,7 @@ test "it agrees with the model, however the capacity changes along the way" (
     expect sketch.is_exact() == (distinct.size <= capacity)
     expect sketch == direct and sketch.total() == direct.total()
     expect bytes.encode(sketch) == bytes.encode(direct)
-    expect bytes.try_decode<Sketch<u8>>(bytes.encode(sketch)) == sketch
+    expect Format.bytes.round_trip(sketch) == sketch
   }
 }
 

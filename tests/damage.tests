@@ -4,28 +4,14 @@ import bytes
 import json
 import sim
 import uniqueweight { Sketch }
+import ./formats { Format }
 import ./model { Arrival, SmallCapacity, items_of, sketch_of }
 
-type Format = json | bytes
 type Field = capacity | seed | hash | weight
-
-fn Format.write(self, sketch: Sketch<u8>) -> List<u8> {
-  match self {
-    :json => json.encode(sketch).into_bytes()
-    :bytes => bytes.encode(sketch)
-  }
-}
-
-fn Format.read(self, saved: [u8]) -> Sketch<u8>? {
-  match self {
-    :json => json.try_decode<Sketch<u8>>(try saved.utf8())
-    :bytes => bytes.try_decode<Sketch<u8>>(saved)
-  }
-}
 
 // The checksum doesn't cover labels, so they may differ. Nothing else may.
 fn expect_refused_or_same(format: Format, damaged: [u8], original: Sketch<u8>) {
-  if format.read(damaged) is some(sketch) {
+  if format.read<Sketch<u8>>(damaged) is some(sketch) {
     expect sketch.total() == original.total()
     expect sketch.capacity == original.capacity and sketch.seed == original.seed
     expect sketch.items().map(item => (item.hash, item.weight))
@@ -115,7 +101,7 @@ test "nor does a flipped bit, or a run of bytes that's lost" (
 ) {
   sketch = sketch_of(items_of(arrivals), capacity, seed)
   saved = format.write(sketch)
-  expect format.read(saved) == sketch
+  expect format.read<Sketch<u8>>(saved) == sketch
   for at in 0..saved.size {
     var damaged = copy saved
     damaged[at] ^= 1 << Sim.below(8)
@@ -157,13 +143,13 @@ test "checksums that were wiped aren't taken for missing ones" {
   saved.capacity += 2
   saved.checksum = none
   saved.checksum_copy = if each(true, false) { u64(each(0..256)) } else { u64.max_value() }
-  expect Format.bytes.read(bytes.encode(saved)) is none
+  expect Format.bytes.read<Sketch<u8>>(bytes.encode(saved)) is none
 }
 
 test "a file that's cut short is refused" {
   format = each(Format.all)
   saved = format.write(sketch_of_blocks(1000))
-  for size in 0..saved.size { expect format.read(saved[..size]) is none }
+  for size in 0..saved.size { expect format.read<Sketch<u8>>(saved[..size]) is none }
 }
 
 // Without the cutoff's item, the rest would fit.

@@ -3,7 +3,8 @@
 
 import bytes { Bytes }
 import json { Json }
-import uniqueweight { SavedSketch, Sketch }
+import uniqueweight { Sketch }
+import ./formats { Format, Usage }
 import ./model { Arrival, SmallCapacity }
 
 data Weeks is Json, Bytes { age: u8 }
@@ -26,24 +27,18 @@ Hours is Json, Bytes {
 }
 
 // These save and load as the README shows.
-data Usage<Label> { sketch: SavedSketch<Label> }
-Usage<Label: Json> is Json { is_saved = true }
-Usage<Label: Bytes<For>> is Bytes { is_saved = true }
-
 fn save<Label: Key + Ordered + Copy + Owned + Json + Bytes<bytes.Anywhere>>(
   sketch: Sketch<Label>,
-  is_json: Bool,
+  format: Format,
 ) -> List<u8> {
-  usage = Usage { sketch: sketch.to_saved() }
-  if is_json { json.encode(usage).into_bytes() } else { bytes.encode(usage) }
+  format.write(Usage { sketch: sketch.to_saved() })
 }
 
 fn load<Label: Key + Ordered + Copy + Owned + Json + Bytes<bytes.Anywhere>>(
   file: [u8],
-  is_json: Bool,
+  format: Format,
 ) -> Sketch<Label> {
-  if is_json { return json.decode_saved<Usage<Label>>(file).sketch.load() }
-  usage = bytes.try_decode<Usage<Label>>(file) else panic("it should be read")
+  usage = format.read_usage<Label>(file) else panic("it should be read")
   usage.sketch.load()
 }
 
@@ -56,31 +51,31 @@ test "an old label is upgraded just once, however often it's saved and read agai
   with_hours: List<Run>,
   capacity: SmallCapacity,
   seed: u64,
-  is_json: Bool,
+  format: Format,
 ) {
   var weeks = Sketch<Weeks>.new(capacity, seed)
   for item in first { weeks.add(item.hash, item.weight, Weeks { age: item.label }) }
-  var file = save(weeks, is_json)
+  var file = save(weeks, format)
 
   for run in with_days {
-    var days = load<Days>(file, is_json)
+    var days = load<Days>(file, format)
     for item in run {
       days.add(item.hash, item.weight, Days { age: u16(item.label) * 7 })
     }
 
-    file = save(days, is_json)
+    file = save(days, format)
   }
 
   for run in with_hours {
-    var hours = load<Hours>(file, is_json)
+    var hours = load<Hours>(file, format)
     add_in_hours(edit hours, run)
-    file = save(hours, is_json)
+    file = save(hours, format)
   }
 
   // This has had the latest label from the start, and was never saved.
   var expected = Sketch<Hours>.new(capacity, seed)
   for run in [first] + with_days + with_hours { add_in_hours(edit expected, run) }
-  expect load<Hours>(file, is_json) == expected
+  expect load<Hours>(file, format) == expected
 }
 
 fn add_in_hours(edit sketch: Sketch<Hours>, run: Run) {
@@ -93,14 +88,9 @@ test "a label that was saved directly at a later version isn't upgraded when it'
   var sketch = Sketch<Days>.new(10)
   sketch.add(1, 100, Days { age: 14 })
 
-  is_json = each(true, false)
-  direct = if is_json {
-    json.try_decode<Sketch<Days>>(json.encode(sketch))
-  } else {
-    bytes.try_decode<Sketch<Days>>(bytes.encode(sketch))
-  }
-
-  moved = save(direct else panic("it should be read"), is_json)
-  expect load<Days>(moved, is_json) == sketch
-  expect load<Hours>(moved, is_json).items()[0].label == Hours { age: 14 * 24 }
+  format = each(Format.all)
+  direct = format.round_trip(sketch) else panic("it should be read")
+  moved = save(direct, format)
+  expect load<Days>(moved, format) == sketch
+  expect load<Hours>(moved, format).items()[0].label == Hours { age: 14 * 24 }
 }

@@ -1,10 +1,9 @@
 // Sketches just as earlier releases wrote them. People have such files, so if one of these tests
 // fails, mend the code and leave the samples alone. A new format gets a new sample.
 
-import bytes
 import codec
-import json
 import uniqueweight { Sketch }
+import ./formats { Format }
 
 // The stream that the samples were made from.
 fn sketch_of_blocks(from: Int, to: Int) -> Sketch<Text> {
@@ -83,21 +82,17 @@ pub const third_estimated = Sample {
     + "1f50f89740b44df7a61f50f89740b44df7a607",
 }
 
-fn Sample.bytes(self) -> List<u8> { codec.from_hex(@hex) else panic("it should be hex") }
-
-pub fn Sample.file(self, is_json: Bool) -> List<u8> {
-  if is_json { copy @json.bytes } else { @bytes() }
+pub fn Sample.file(self, format: Format) -> List<u8> {
+  match format {
+    :json => copy @json.bytes
+    :bytes => codec.from_hex(@hex) else panic("it should be hex")
+  }
 }
 
 // Each test that calls this runs once for each format.
 fn Sample.read(self) -> Sketch<Text> {
-  sketch = if each(true, false) {
-    json.try_decode<Sketch<Text>>(@json)
-  } else {
-    bytes.try_decode<Sketch<Text>>(@bytes())
-  }
-
-  sketch else panic("an old file should still be read")
+  format = each(Format.all)
+  format.read<Sketch<Text>>(@file(format)) else panic("an old file should still be read")
 }
 
 test "an old file holds the sketch that its stream gives today" {
@@ -127,5 +122,5 @@ test "an old file merges with a new sketch, in either direction" {
 test "a sketch is written just as the latest samples were" {
   sample = each(third_exact, third_estimated)
   sketch = sketch_of_blocks(0, sample.block_count)
-  expect json.encode(sketch) == sample.json and bytes.encode(sketch) == sample.bytes()
+  for format in Format.all { expect format.write(sketch) == sample.file(format) }
 }

@@ -1,6 +1,7 @@
 import bytes { Bytes }
 import json { Json }
 import uniqueweight { Sketch }
+import ./formats { Format }
 import ./model { Arrival, SmallCapacity, items_of, sketch_of }
 
 fn read_items(items: Str) -> Sketch<u8>? {
@@ -25,9 +26,9 @@ test "a sketch that's read back carries on as if it had never been saved" (
   seed: u64,
 ) {
   sketch = sketch_of(items_of(before), capacity, seed)
-  expect json.try_decode<Sketch<u8>>(json.encode(sketch)) == sketch
+  expect Format.json.round_trip(sketch) == sketch
 
-  var loaded = bytes.try_decode<Sketch<u8>>(bytes.encode(sketch)) else panic("it should read back")
+  var loaded = Format.bytes.round_trip(sketch) else panic("it should read back")
   expect loaded.total() == sketch.total()
   for item in after { loaded.add(item.hash, item.weight, item.label) }
   expect loaded == sketch_of(items_of(before + after), capacity, seed)
@@ -63,6 +64,5 @@ data Report is Json, Bytes { day: Int, sketch: Sketch<Text> }
 test "a sketch can be a field of the caller's own record" {
   var report = Report { day: 3, sketch: Sketch<Text>.new(5) }
   report.sketch.add(1, 10, "mail")
-  expect json.try_decode<Report>(json.encode(report)) == report
-  expect bytes.try_decode<Report>(bytes.encode(report)) == report
+  expect each(Format.all).round_trip(report) == report
 }

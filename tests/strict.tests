@@ -1,36 +1,15 @@
 // A file with no checksum can be damaged into a wrong exact total, so strict reading refuses it.
 
-import bytes { Bytes }
-import json { Json }
+import json
 import uniqueweight { LoadError, SavedSketch, Sketch }
+import ./formats { Format, Usage }
 import ./model { Arrival, SmallCapacity }
 import ./old_files { first_estimated, second_estimated, third_estimated }
 
-fn read(file: [u8], is_json: Bool) -> Sketch<Text>? {
-  if is_json {
-    json.try_decode<Sketch<Text>>(try file.utf8())
-  } else {
-    bytes.try_decode<Sketch<Text>>(file)
-  }
-}
+fn read(file: [u8], format: Format) -> Sketch<Text>? { format.read<Sketch<Text>>(file) }
 
-fn read_strictly(file: [u8], is_json: Bool) -> Sketch<Text>? {
-  saved = try if is_json {
-    json.try_decode<SavedSketch<Text>>(try file.utf8())
-  } else {
-    bytes.try_decode<SavedSketch<Text>>(file)
-  }
-
-  load_strictly(saved)
-}
-
-// This is the record that the README has you save.
-data Usage { sketch: SavedSketch<Text> }
-Usage is Json, Bytes { is_saved = true }
-
-fn read_usage(file: [u8], is_json: Bool) -> Usage? {
-  if not is_json { return bytes.try_decode<Usage>(file) }
-  json.decode_saved<Usage>(file) catch _ { return none }
+fn read_strictly(file: [u8], format: Format) -> Sketch<Text>? {
+  load_strictly(try format.read<SavedSketch<Text>>(file))
 }
 
 fn load(saved: SavedSketch<Text>) -> Sketch<Text>? {
@@ -41,25 +20,21 @@ fn load_strictly(saved: SavedSketch<Text>) -> Sketch<Text>? {
   saved.load_strict() catch _ { return none }
 }
 
-fn write<T: Json + Bytes<bytes.Anywhere>>(value: T, is_json: Bool) -> List<u8> {
-  if is_json { json.encode(value).into_bytes() } else { bytes.encode(value) }
-}
-
 test "a first-release file whose capacity has grown only fools ordinary reading" {
   damaged = first_estimated.json.replace(`"capacity":3`, `"capacity":7`)
-  expect read(damaged, true)?.total() == :exact(6184)
-  expect read_strictly(damaged, true)?.total() is none
+  expect read(damaged, :json)?.total() == :exact(6184)
+  expect read_strictly(damaged, :json)?.total() is none
 }
 
 test "a first-release file passes strict reading once it's saved again, as later ones do" {
-  is_json = each(true, false)
-  expect read_strictly(first_estimated.file(is_json), is_json) is none
+  format = each(Format.all)
+  expect read_strictly(first_estimated.file(format), format) is none
 
-  sketch = read(first_estimated.file(is_json), is_json) else panic("it should still be read")
+  sketch = read(first_estimated.file(format), format) else panic("it should still be read")
   expect "{sketch.total()}" == "about 806595 ± 536658 (small sample: 3)"
-  expect read_strictly(write(sketch, is_json), is_json) == sketch
-  expect read_strictly(second_estimated.file(is_json), is_json) == sketch
-  expect read_strictly(third_estimated.file(is_json), is_json) == sketch
+  expect read_strictly(format.write(sketch), format) == sketch
+  expect read_strictly(second_estimated.file(format), format) == sketch
+  expect read_strictly(third_estimated.file(format), format) == sketch
 }
 
 fn without(file: Str, field: Str) -> Text {
@@ -77,29 +52,29 @@ test "one checksum is enough" {
   expect "{sketch.total()}" == "about 900 ± 142 (small sample: 3)"
 
   file = json.encode(sketch)
-  expect read_strictly(file, true) == sketch
-  expect read_strictly(without(file, each("checksum", "checksum_copy")), true) == sketch
+  expect read_strictly(file, :json) == sketch
+  expect read_strictly(without(file, each("checksum", "checksum_copy")), :json) == sketch
 
   bare = without(without(file, "checksum"), "checksum_copy")
-  expect read_strictly(bare, true) is none and read(bare, true) == sketch
+  expect read_strictly(bare, :json) is none and read(bare, :json) == sketch
 
   damaged = file.replace(`"capacity":3`, `"capacity":7`)
-  expect read_strictly(damaged, true) is none and read(damaged, true) is none
+  expect read_strictly(damaged, :json) is none and read(damaged, :json) is none
 }
 
 test "one checksum is enough inside the caller's record too" {
   sketch = json.decode<Sketch<Text>>(third_estimated.json)
   one = without(third_estimated.json, each("checksum", "checksum_copy"))
-  expect json.decode_saved<Usage>(`{"sketch":` + one + "}").sketch.load_strict() == sketch
+  expect json.decode_saved<Usage<Text>>(`{"sketch":` + one + "}").sketch.load_strict() == sketch
 
-  bare = json.decode_saved<Usage>(`{"sketch":` + first_estimated.json + "}").sketch
+  bare = json.decode_saved<Usage<Text>>(`{"sketch":` + first_estimated.json + "}").sketch
   expect bare.load_strict() fails :no_checksum
   expect bare.load() == sketch
 }
 
 test "an empty sketch passes strict reading" {
-  (sketch, is_json) = (Sketch<Text>.new(3), each(true, false))
-  expect read_strictly(write(sketch, is_json), is_json) == sketch
+  (sketch, format) = (Sketch<Text>.new(3), each(Format.all))
+  expect read_strictly(format.write(sketch), format) == sketch
 }
 
 test "a refusal names its cause" {
@@ -133,7 +108,7 @@ test "strict reading is ordinary reading of a file that has a checksum, and is n
   seed: u64,
   damage: Damage?,
   checksums: (Checksum, Checksum),
-  is_json: Bool,
+  format: Format,
 ) {
   var sketch = Sketch<Text>.new(capacity, seed)
   for item in arrivals { sketch.add(item.hash, item.weight, "{item.label}") }
@@ -155,26 +130,26 @@ test "strict reading is ordinary reading of a file that has a checksum, and is n
     :changed(value) => saved.checksum_copy = value
   }
 
-  ordinary = read(write(saved, is_json), is_json)
-  strict = read_strictly(write(saved, is_json), is_json)
+  ordinary = read(format.write(saved), format)
+  strict = read_strictly(format.write(saved), format)
   expect strict is none or strict == sketch
 
   is_bare = saved.checksum == blank.checksum and saved.checksum_copy == blank.checksum_copy
   expect strict == if is_bare { none } else { ordinary }
 
   usage =
-    read_usage(write(Usage { sketch: saved }, is_json), is_json) else panic("it's well formed")
+    format.read_usage<Text>(format.write(Usage { sketch: saved })) else panic("it's well formed")
   expect load(usage.sketch) == ordinary and load_strictly(usage.sketch) == strict
 }
 
 test "no changed byte gets a first-release file past strict reading" {
-  is_json = each(true, false)
-  file = first_estimated.file(is_json)
+  format = each(Format.all)
+  file = first_estimated.file(format)
   for at in 0..file.size {
     var damaged = copy file
     for byte in 0..256 {
       damaged[at] = u8(byte)
-      expect read_strictly(damaged, is_json) is none
+      expect read_strictly(damaged, format) is none
     }
   }
 }
