@@ -1,7 +1,7 @@
 import bytes
 import uniqueweight { CapacityError, Item, Sketch, compare }
-import ./comparing { answers, exactly, labeled }
 import ./formats { Format }
+import ./helpers { answers, exactly, labeled }
 import ./model { Arrival, SmallCapacity, distinct_items, expected_items, items_of, sketch_of }
 
 fn three_blocks(capacity: Int) -> Sketch<Text> {

@@ -1,18 +1,6 @@
-import uniqueweight { CompareError, Comparison, Item, Sketch, Total, compare, freed_by_each }
+import uniqueweight { CompareError, Sketch, compare, freed_by_each }
+import ./helpers { answers, exactly, labeled }
 import ./model { Arrival, SmallCapacity, items_of, sketch_of }
-
-pub fn labeled(arrivals: [(u64, Int, Str)], capacity: Int = 10) -> Sketch<Text> {
-  var sketch = Sketch<Text>.new(capacity)
-  for (hash, weight, label) in arrivals { sketch.add(hash, weight, label) }
-  sketch
-}
-
-// These are only first, shared, only second and whole.
-pub fn answers<Label: Copy + Owned>(parts: Comparison<Label>) -> List<Total> {
-  [parts.only_first.total(), parts.shared.total(), parts.only_second.total(), parts.whole.total()]
-}
-
-pub fn exactly(weights: [Int]) -> List<Total> { weights.map(weight => Total.exact(weight)) }
 
 fn monday() -> Sketch<Text> {
   labeled([(1, 4096, "mail"), (2, 500, "code"), (3, 100, "code")], 3)

@@ -2,7 +2,7 @@
 // same numbers.
 
 import uniqueweight { Estimate, Sketch, Total, compare, freed_by_each }
-import ./comparing { answers }
+import ./helpers { answers }
 
 // The sketch of the hashes from `start` up to `end`.
 fn sketch_of_range(

@@ -3,7 +3,7 @@
 
 import random
 import uniqueweight { Comparison, Estimate, Item, Portion, Sketch, Total, compare, freed_by_each }
-import ./comparing { answers }
+import ./helpers { answers, queries }
 import ./model { Arrival, SmallCapacity, distinct_items, draw, items_of, ranked, sketch_of }
 
 data Stream { items: List<Item<u8>>, capacity: Int }
@@ -58,7 +58,6 @@ fn scaled(item: Item<u8>, cutoff: Item<u8>, seed: u64) -> F64 {
   if item.hash == cutoff.hash { 0.0 } else { priority_of(cutoff, seed) }
 }
 
-// Label 3 matches nothing, and 4 stands for the overall total.
 fn expect_answers_of_model(first: [Stream], second: [Stream], seed: u64) {
   parts = compare(sketches_of(first, seed), sketches_of(second, seed))
   (firsts, seconds) = (weights_on(first), weights_on(second))
@@ -68,14 +67,9 @@ fn expect_answers_of_model(first: [Stream], second: [Stream], seed: u64) {
     portion = answer.of(parts)
     expect portion.is_exact() == (left_out is none)
     expect_breakdown_of_totals(portion)
-    for wanted in 0..=4 {
-      total = if wanted == 4 {
-        portion.total()
-      } else {
-        portion.total_where(each => each == wanted)
-      }
-
-      terms = items.filter(item => wanted == 4 or item.label == wanted).map(item => {
+    for query in queries {
+      total = query.ask_portion(portion)
+      terms = items.filter(item => query.matches(item.label)).map(item => {
         (more, less) = answer.terms(firsts.get(item.hash) else 0, seconds.get(item.hash) else 0)
         (Item { ..item, weight: more }, Item { ..item, weight: less })
       })
@@ -168,9 +162,8 @@ test "no answer is negative, and the parts add up" (first: Side, second: Side, s
   expect (values[0] + values[1] + values[2] - values[3]).abs() <= values[3] * 1e-14
 }
 
-// The total overall and for each label.
 fn all_totals(portion: Portion<u8>) -> List<Total> {
-  [portion.total()] + List.filled_by(3, wanted => portion.total_where(label => label == wanted))
+  queries.map(query => query.ask_portion(portion))
 }
 
 test "order and repeats change nothing, and swapping the sides swaps what's only on each" (

@@ -3,6 +3,7 @@
 import json
 import uniqueweight { LoadError, SavedSketch, Sketch }
 import ./formats { Format, Usage }
+import ./helpers { labeled }
 import ./model { Arrival, SmallCapacity }
 import ./old_files { first_estimated, second_estimated, third_estimated }
 
@@ -44,11 +45,8 @@ fn without(file: Str, field: Str) -> Text {
 }
 
 test "one checksum is enough" {
-  var sketch = Sketch<Text>.new(3, seed: 7)
-  for at, label in ["mail", "mail", "code", "code"] {
-    sketch.add(u64(at + 1), 100 * (at + 1), label)
-  }
-
+  arrivals = [(u64(1), 100, "mail"), (2, 200, "mail"), (3, 300, "code"), (4, 400, "code")]
+  sketch = labeled(arrivals, capacity: 3, seed: 7)
   expect "{sketch.total()}" == "about 900 ± 142 (small sample: 3)"
 
   file = json.encode(sketch)

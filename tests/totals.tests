@@ -1,5 +1,6 @@
 import random
 import uniqueweight { Estimate, Item, Sketch, Total }
+import ./helpers { queries }
 import ./model { Arrival, SmallCapacity, distinct_items, expected_estimate, items_of, sketch_of }
 
 expect Sketch<Text>.new(1).total() == :exact(0)
@@ -49,17 +50,16 @@ test "an item that outweighs the rest counts at its own weight" (seed: u64) {
 
 fn is_close(actual: F64, expected: F64) -> Bool { (actual - expected).abs() <= expected * 1e-12 }
 
-// Label 3 matches nothing, and 4 stands for the overall total.
 fn expect_totals_of_model(stream: [Item<u8>], capacity: Int, seed: u64) {
   distinct = distinct_items(stream)
   sketch = sketch_of(stream, capacity, seed)
-  for wanted in 0..=4 {
-    total = if wanted == 4 { sketch.total() } else { sketch.total_where(label => label == wanted) }
+  for query in queries {
+    total = query.ask_sketch(sketch)
     if distinct.size <= capacity {
-      matching = distinct.filter(item => wanted == 4 or item.label == wanted)
+      matching = distinct.filter(item => query.matches(item.label))
       expect total == :exact(matching.sum(item => i128(item.weight)))
     } else {
-      expected = expected_estimate(stream, capacity, seed, label => wanted == 4 or label == wanted)
+      expected = expected_estimate(stream, capacity, seed, label => query.matches(label))
       expect total is :estimated(estimate)
         and total.value() == estimate.weight
         and is_close(estimate.weight, expected.weight)
