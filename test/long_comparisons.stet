@@ -1,7 +1,8 @@
 // Compares sketches of long streams, and fails if an estimate is far from the known answer, or if
 // the report of what each would free is slow.
 
-import uniqueweight { Sketch, compare, freed_by_each }
+import uniqueweight { compare, freed_by_each }
+import ./blocks { sketch_of_blocks }
 
 data Missed { rule: Text }
 
@@ -9,20 +10,15 @@ fn check(is_met: Bool, rule: Str) {
   if not is_met { fail Missed { rule } }
 }
 
-// The sketch of `count` blocks of 4096 bytes, whose hashes begin at `start`.
-fn sketch_of_blocks(start: Int, count: Int, capacity: Int, seed: Int = 0) -> Sketch<Text> {
-  label: Text = "photos"
-  var sketch = Sketch<Text>.new(capacity, u64(seed))
-  for hash in start..start + count { sketch.add(u64(hash), 4096, label) }
-  sketch
-}
+const block_size = 4096
+const label: Text = "photos"
 
 fn check_what_tonight_added() {
   truth = 12_288_000.0
   var sum = 0.0, squares = 0.0, standard_errors = 0.0
   for seed in 0..200 {
-    tonight = sketch_of_blocks(0, 103_000, 1000, seed)
-    last_night = sketch_of_blocks(0, 100_000, 1000, seed)
+    tonight = sketch_of_blocks(0, 103_000, _ => block_size, label, capacity: 1000, seed: seed)
+    last_night = sketch_of_blocks(0, 100_000, _ => block_size, label, capacity: 1000, seed: seed)
     :estimated(estimate) = compare([tonight], [last_night]).only_first.total()
       else fail Missed { rule: "what tonight added is an estimate" }
 
@@ -47,7 +43,10 @@ fn check_what_tonight_added() {
 // Each night drops the oldest `step` blocks and adds as many, so only the first and the last have
 // any of their own.
 fn check_nightly_report(nights: Int, step: Int, blocks: Int, capacity: Int) {
-  sketches = List.filled_by(nights, night => sketch_of_blocks(step * night, blocks, capacity))
+  sketches = List.filled_by(nights, night => {
+    sketch_of_blocks(step * night, step * night + blocks, _ => block_size, label, capacity)
+  })
+
   start = Clock.monotonic()
   freed = freed_by_each(sketches).map(portion => portion.total().value())
   time = Clock.monotonic() - start
@@ -56,7 +55,7 @@ fn check_nightly_report(nights: Int, step: Int, blocks: Int, capacity: Int) {
   check(time < 10s, "the report takes under 10 seconds")
   for night, weight in freed {
     if night == 0 or night == nights - 1 {
-      check((weight / F64(4096 * step) - 1.0).abs() < 0.2, "night {night} is within 20%")
+      check((weight / F64(block_size * step) - 1.0).abs() < 0.2, "night {night} is within 20%")
     } else {
       check(weight == 0.0, "night {night} frees nothing")
     }

@@ -10,11 +10,11 @@ import uniqueweight { SavedSketch, Sketch }
 // cycle through twice as many items as fit, and in a growing one they're heavier each time.
 type Stream = distinct | repeated | rising | growing
 
-data Usage {}
+data BadArguments {}
 data FarOff { stream: Stream, capacity: Int }
 data Changed { stream: Stream, capacity: Int }
 
-Usage is Shown {
+BadArguments is Shown {
   fn text(self) -> LogLine { "give the number of arrivals, which has to be at least 1" }
 }
 
@@ -63,11 +63,11 @@ fn run(stream: Stream, capacity: Int, arrivals: Int) {
 fn main() {
   arrivals = match Env.args() {
     [] => 5_000_000
-    [argument] => argument.to_int() else fail Usage {}
-    else => fail Usage {}
+    [argument] => argument.to_int() else fail BadArguments {}
+    else => fail BadArguments {}
   }
 
-  if arrivals < 1 { fail Usage {} }
+  if arrivals < 1 { fail BadArguments {} }
 
   for capacity in [1000, 100_000] {
     for stream in Stream.all { run(stream, capacity, arrivals) }

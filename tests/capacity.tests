@@ -1,5 +1,6 @@
 import bytes
 import uniqueweight { CapacityError, Item, Sketch, compare }
+import ../test/blocks { sketch_of_blocks }
 import ./formats { Format }
 import ./helpers { answers, exactly, labeled }
 import ./model { Arrival, SmallCapacity, distinct_items, expected_items, items_of, sketch_of }
@@ -11,9 +12,7 @@ fn three_blocks(capacity: Int) -> Sketch<Text> {
 fn host() -> Sketch<Text> { labeled([(1, 1000, "system"), (2, 30, "mail")], 10) }
 
 fn photos(capacity: Int) -> Sketch<Text> {
-  var sketch = Sketch<Text>.new(capacity, seed: 7)
-  for hash in 0..100_000 { sketch.add(u64(hash), 4096, "photos") }
-  sketch
+  sketch_of_blocks<Text>(0, 100_000, _ => 4096, "photos", capacity, seed: 7)
 }
 
 test "a raised sketch stays exact until its new capacity is full" {
@@ -165,10 +164,10 @@ expect "{CapacityError.already_overflowed}".contains("overflowed")
 
 // The README warns of this. A new sketch can't know where its arrivals came from.
 test "an overflowed sketch's items are only a sample, which a larger sketch takes for a stream" {
-  var sketch = Sketch<Text>.new(1000), rebuilt = Sketch<Text>.new(10_000)
-  for hash in 0..1_000_000 { sketch.add(u64(hash), 4096, "photos") }
+  var sketch = sketch_of_blocks<Text>(0, 1_000_000, _ => 4096, "photos", capacity: 1000)
   expect sketch.set_capacity(10_000) fails :already_overflowed
 
+  var rebuilt = Sketch<Text>.new(10_000)
   for item in sketch.items() { rebuilt.add(item.hash, item.weight, item.label) }
   expect "{rebuilt.total()}" == "exactly 4100096"
 }

@@ -1,21 +1,12 @@
 // Compares a comparison's estimates with the true answers, over many seeds. Every run gives the
 // same numbers.
 
-import uniqueweight { Estimate, Sketch, Total, compare, freed_by_each }
+import uniqueweight { Estimate, Total, compare, freed_by_each }
+import ../test/blocks { sketch_of_blocks }
 import ./helpers { answers }
 
-// The sketch of the hashes from `start` up to `end`.
-fn sketch_of_range(
-  start: Int,
-  end: Int,
-  capacity: Int,
-  seed: Int,
-  weight_of: fn(Int) -> Int,
-) -> Sketch<u8> {
-  var sketch = Sketch<u8>.new(capacity, u64(seed))
-  for hash in start..end { sketch.add(u64(hash), weight_of(hash), 0) }
-  sketch
-}
+// No test here depends on labels.
+const label: u8 = 0
 
 fn estimate_in(total: Total) -> Estimate {
   :estimated(estimate) = total else panic("a stream should overflow its sketch")
@@ -44,8 +35,8 @@ test "a covered side has nothing of its own, whichever capacity is greater" {
   set_time_limit(120s)
   (first_capacity, second_capacity) = each((500, 50), (50, 500))
   for seed in 0..100 {
-    first = sketch_of_range(0, 10_000, first_capacity, seed, _ => 100)
-    second = sketch_of_range(0, 20_000, second_capacity, seed, hash => 100 + hash % 2 * 800)
+    first = sketch_of_blocks(0, 10_000, _ => 100, label, first_capacity, seed)
+    second = sketch_of_blocks(0, 20_000, hash => 100 + hash % 2 * 800, label, second_capacity, seed)
     estimate = estimate_in(compare([first], [second]).only_first.total())
     expect estimate.weight == 0.0 and estimate.standard_error > 0.0
   }
@@ -57,14 +48,14 @@ test "each of thirty hosts gets nearly its own sketch's accuracy" {
   for seed in 0..20 {
     var hosts = List.filled_by(
       30,
-      host => sketch_of_range(5000 * host, 5000 * (host + 1), 1000, seed, _ => 4096),
+      host => sketch_of_blocks(5000 * host, 5000 * (host + 1), _ => 4096, label, 1000, seed),
     )
 
     totals = freed_by_each(hosts).map(portion => portion.total())
     errors.extend(totals.map(total => total.value() / 20_480_000.0 - 1.0))
 
     // An exact sketch's small capacity makes no difference.
-    hosts.push(sketch_of_range(150_000, 150_001, 1, seed, _ => 4096))
+    hosts.push(sketch_of_blocks(150_000, 150_001, _ => 4096, label, 1, seed))
     expect freed_by_each(hosts)[..30].map(portion => portion.total()) == totals
   }
 
@@ -77,8 +68,8 @@ test "estimates are right on average when shared items are lighter on one side" 
     100_000,
     seed => answers(
       compare(
-        [sketch_of_range(0, 20, 4, seed, _ => 300)],
-        [sketch_of_range(10, 40, 6, seed, _ => 100)],
+        [sketch_of_blocks(0, 20, _ => 300, label, 4, seed)],
+        [sketch_of_blocks(10, 40, _ => 100, label, 6, seed)],
       )
     ),
   )
@@ -97,8 +88,8 @@ test "estimates are right on average when the cutoff's item is heavier elsewhere
     20_000,
     seed => answers(
       compare(
-        [sketch_of_range(0, 6, 6, seed, _ => weight)],
-        [sketch_of_range(0, 8, 3, seed, _ => 100)],
+        [sketch_of_blocks(0, 6, _ => weight, label, 6, seed)],
+        [sketch_of_blocks(0, 8, _ => 100, label, 3, seed)],
       )
     ),
   )
@@ -115,15 +106,12 @@ test "estimates are right on average when the cutoff's item is heavier elsewhere
 test "each answer's standard error describes its real errors" {
   set_time_limit(120s)
   grown = each(130, 200, 5000)
-  estimates = estimates_of(
-    1000,
-    seed => answers(
-      compare(
-        [sketch_of_range(0, 300, 200, seed, hash => if hash % 2 == 0 { grown } else { 100 })],
-        [sketch_of_range(20, 400, 120, seed, _ => 100)],
-      )
-    ),
-  )
+  estimates = estimates_of(1000, seed => {
+    first =
+      sketch_of_blocks(0, 300, hash => if hash % 2 == 0 { grown } else { 100 }, label, 200, seed)
+    second = sketch_of_blocks(20, 400, _ => 100, label, 120, seed)
+    answers(compare([first], [second]))
+  })
 
   only_first = 150 * (grown - 100) + 2000
   for at, truth in [only_first, 28_000, 10_000, only_first + 38_000] {

@@ -4,6 +4,7 @@ import bytes
 import json
 import sim
 import uniqueweight { Sketch }
+import ../test/blocks { sketch_of_blocks }
 import ./formats { Format }
 import ./model { Arrival, SmallCapacity, items_of, sketch_of }
 
@@ -19,14 +20,12 @@ fn expect_refused_or_same(format: Format, damaged: [u8], original: Sketch<u8>) {
   }
 }
 
-fn sketch_of_blocks(count: Int) -> Sketch<u8> {
-  var sketch = Sketch<u8>.new(5)
-  for hash in 0..count { sketch.add(u64(hash), 1000, 1) }
-  sketch
+fn small_sketch(block_count: Int) -> Sketch<u8> {
+  sketch_of_blocks<u8>(0, block_count, _ => 1000, 1, capacity: 5)
 }
 
 test "a capacity that has grown doesn't make an estimate look exact" {
-  saved = json.encode(sketch_of_blocks(1000))
+  saved = json.encode(small_sketch(1000))
   expect json.try_decode<Sketch<u8>>(saved)?.total() is some(:estimated(_))
 
   damaged = saved.replace(`"capacity":5`, `"capacity":7`)
@@ -54,14 +53,13 @@ fn try_every_lost_run(format: Format, sketch: Sketch<u8>) {
 }
 
 test "no change to one byte gives another total" {
-  try_every_changed_byte(each(Format.all), sketch_of_blocks(each(0, 3, 1000)))
+  try_every_changed_byte(each(Format.all), small_sketch(each(0, 3, 1000)))
 }
 
 // In bytes, 0xe0 stands for none. A capacity that takes up the checksum's other bytes leaves that
 // one in the checksum's place.
 test "nor does it when the checksum's last byte looks like no checksum" {
-  var sketch = Sketch<u8>.new(3)
-  for hash in 0..100 { sketch.add(u64(hash), 475, 1) }
+  sketch = sketch_of_blocks<u8>(0, 100, _ => 475, 1, capacity: 3)
   expect sketch.stand_in().checksum is some(checksum) and checksum.le_bytes()[7] == 0xe0
 
   try_every_changed_byte(:bytes, sketch)
@@ -73,9 +71,7 @@ fn sketches_with_every_checksum_byte() -> List<Sketch<u8>> {
   var sketches = List<Sketch<u8>>(), seen = Set<(Int, u8)>(), weight = 0
   while seen.size < 8 * 256 {
     weight += 1
-    var sketch = Sketch<u8>.new(1)
-    for hash in 0..3 { sketch.add(u64(hash), weight, 1) }
-
+    sketch = sketch_of_blocks<u8>(0, 3, _ => weight, 1, capacity: 1)
     checksum = sketch.stand_in().checksum else panic("it should be saved with a checksum")
     seen_before = seen.size
     for at, byte in checksum.le_bytes() { seen.add((at, byte)) }
@@ -113,9 +109,7 @@ test "nor does a flipped bit, or a run of bytes that's lost" (
 }
 
 test "the checksum covers the high bits of a large sketch's numbers, up to its last item" {
-  var sketch = Sketch<u8>.new(300)
-  for hash in 0..1000 { sketch.add(u64(hash), 1000, 1) }
-
+  sketch = sketch_of_blocks<u8>(0, 1000, _ => 1000, 1, capacity: 300)
   var saved = sketch.stand_in()
   expect Sketch<u8>.from_stand_in(saved) == sketch
 
@@ -132,14 +126,14 @@ test "the checksum covers the high bits of a large sketch's numbers, up to its l
 }
 
 test "either checksum is enough to refuse a file" {
-  var saved = sketch_of_blocks(1000).stand_in()
+  var saved = small_sketch(1000).stand_in()
   saved.capacity += 2
   lost = each("checksum", "checksum_copy")
   expect json.try_decode<Sketch<u8>>(json.encode(saved).replace("\"{lost}\"", `"lost"`)) is none
 }
 
 test "checksums that were wiped aren't taken for missing ones" {
-  var saved = sketch_of_blocks(1000).stand_in()
+  var saved = small_sketch(1000).stand_in()
   saved.capacity += 2
   saved.checksum = none
   saved.checksum_copy = if each(true, false) { u64(each(0..256)) } else { u64.max_value() }
@@ -148,13 +142,13 @@ test "checksums that were wiped aren't taken for missing ones" {
 
 test "a file that's cut short is refused" {
   format = each(Format.all)
-  saved = format.write(sketch_of_blocks(1000))
+  saved = format.write(small_sketch(1000))
   for size in 0..saved.size { expect format.read<Sketch<u8>>(saved[..size]) is none }
 }
 
 // Without the cutoff's item, the rest would fit.
 test "a file that has lost a whole item is refused" {
-  sketch = sketch_of_blocks(1000)
+  sketch = small_sketch(1000)
   saved = json.encode(sketch)
   damaged =
     saved.replace(`{"hash":` + "{sketch.items()[0].hash}" + `,"weight":1000,"label":1},`, "")

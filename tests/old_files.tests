@@ -5,8 +5,8 @@ import codec
 import uniqueweight { Sketch }
 import ./formats { Format }
 
-// The stream that the samples were made from.
-fn sketch_of_blocks(from: Int, to: Int) -> Sketch<Text> {
+// The samples were made from this stream, so it has to stay as it is too.
+fn sketch_of_sample_stream(from: Int, to: Int) -> Sketch<Text> {
   var sketch = Sketch<Text>.new(3, seed: 7)
   for block in from..to {
     label = if block % 2 == 0 { "mail" } else { "code" }
@@ -98,7 +98,7 @@ fn Sample.read(self) -> Sketch<Text> {
 test "an old file holds the sketch that its stream gives today" {
   sample =
     each(first_exact, first_estimated, second_exact, second_estimated, third_exact, third_estimated)
-  expect sample.read() == sketch_of_blocks(0, sample.block_count)
+  expect sample.read() == sketch_of_sample_stream(0, sample.block_count)
 }
 
 test "an old file gives the total that it always did" {
@@ -108,11 +108,11 @@ test "an old file gives the total that it always did" {
 
 test "an old file merges with a new sketch, in either direction" {
   saved = each(first_estimated, second_estimated, third_estimated).read()
-  fresh = sketch_of_blocks(500, 2000)
+  fresh = sketch_of_sample_stream(500, 2000)
   var merged = copy saved, reversed = copy fresh
   merged.merge(fresh)
   reversed.merge(saved)
-  expect merged == sketch_of_blocks(0, 2000) and reversed == merged
+  expect merged == sketch_of_sample_stream(0, 2000) and reversed == merged
 
   // Each side has an item that the merged sketch needs.
   expect merged != saved and merged != fresh
@@ -121,6 +121,6 @@ test "an old file merges with a new sketch, in either direction" {
 
 test "a sketch is written just as the latest samples were" {
   sample = each(third_exact, third_estimated)
-  sketch = sketch_of_blocks(0, sample.block_count)
+  sketch = sketch_of_sample_stream(0, sample.block_count)
   for format in Format.all { expect format.write(sketch) == sample.file(format) }
 }
