@@ -58,7 +58,7 @@ test "no change to one byte gives another total" {
 
 // In bytes, 0xe0 stands for none. A capacity that takes up the checksum's other bytes leaves that
 // one in the checksum's place.
-test "nor does it when the checksum's last byte looks like no checksum" {
+test "no changed byte gives another total when the checksum's last byte looks like no checksum" {
   sketch = sketch_of_blocks<u8>(0, 100, _ => 475, 1, capacity: 3)
   expect sketch.stand_in().checksum is some(checksum) and checksum.le_bytes()[7] == 0xe0
 
@@ -89,7 +89,7 @@ test "whatever bytes the checksum has, no changed byte or lost run gives another
   }
 }
 
-test "nor does a flipped bit, or a run of bytes that's lost" (
+test "no flipped bit or lost run of bytes gives another total" (
   format: Format,
   arrivals: List<Arrival>,
   capacity: SmallCapacity,

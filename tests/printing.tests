@@ -1,5 +1,11 @@
-import uniqueweight { Sketch, Total, compare, freed_by_each }
+import uniqueweight { Estimate, Sketch, Total, compare, freed_by_each }
+import ../test/blocks { sketch_of_blocks }
 import ./model { Arrival, items_of, sketch_of }
+
+expect "{Total.exact(1500)}" == "exactly 1500"
+
+expect "{Total.estimated(Estimate { weight: 1499.6, standard_error: 20.2, sample_size: 9 })}"
+  == "about 1500 ± 20 (small sample: 9)"
 
 test "an estimate that rests on no items says so, though its sketch is full" {
   var sketch = Sketch<Text>.new(100, seed: 53)
@@ -16,8 +22,7 @@ test "a sample of 9 is small, and one of 10 isn't" {
     (1000, "exactly 4096000"),
   )
 
-  var sketch = Sketch<Text>.new(capacity)
-  for hash in 0..1000 { sketch.add(u64(hash), 4096, "mail") }
+  sketch = sketch_of_blocks<Text>(0, 1000, _ => 4096, "mail", capacity)
   expect "{sketch.total()}" == printed
 }
 
@@ -25,6 +30,11 @@ test "an exact total of one item isn't a small sample" {
   var sketch = Sketch<Text>.new(10)
   sketch.add(1, 100, "mail")
   expect "{sketch.total()}" == "exactly 100"
+}
+
+test "an exact total that's more than an Int holds prints every digit" {
+  sketch = sketch_of_blocks<u8>(0, 3, _ => Int.max_value(), 0, capacity: 3)
+  expect "{sketch.total()}" == "exactly 27670116110564327421"
 }
 
 // These are on both sides of a small sample's size.

@@ -1,13 +1,9 @@
 import random
-import uniqueweight { Estimate, Item, Sketch, Total }
+import uniqueweight { Item, Sketch }
 import ./helpers { queries }
 import ./model { Arrival, SmallCapacity, distinct_items, expected_estimate, items_of, sketch_of }
 
 expect Sketch<Text>.new(1).total() == :exact(0)
-expect "{Total.exact(1500)}" == "exactly 1500"
-
-expect "{Total.estimated(Estimate { weight: 1499.6, standard_error: 20.2, sample_size: 9 })}"
-  == "about 1500 ± 20 (small sample: 9)"
 
 test "totals are exact up to the capacity, and estimated after it" {
   var sketch = Sketch<Text>.new(2)
@@ -25,7 +21,6 @@ test "the greatest weights don't overflow" {
   var sketch = Sketch<u8>.new(3)
   for hash in 0..3 { sketch.add(u64(hash), Int.max_value(), 0) }
   expect sketch.total() == :exact(3 * i128(Int.max_value()))
-  expect "{sketch.total()}" == "exactly 27670116110564327421"
 
   for hash in 3..1000 { sketch.add(u64(hash), Int.max_value(), 0) }
   expect sketch.total() is :estimated(estimate) and estimate.standard_error.is_finite()
