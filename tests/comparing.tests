@@ -51,6 +51,48 @@ test "what deleting each would free" {
   expect freed_by_each<Text>([]).is_empty()
 }
 
+test "sketches of different capacities give estimates, each with its own sample" {
+  first = labeled(
+    [(1, 100, "mail"), (2, 200, "mail"), (3, 300, "code"), (4, 400, "code")],
+    capacity: 3,
+    seed: 7,
+  )
+
+  second = labeled(
+    [(1, 100, "mail"), (2, 60, "mail"), (3, 900, "code"), (5, 90, "photos"), (6, 110, "logs")],
+    capacity: 10,
+    seed: 7,
+  )
+
+  parts = compare([first], [second])
+  expect answers(parts).map(total => "{total}") == [
+    "about 458 ± 179 (small sample: 2)",
+    "about 442 ± 179 (small sample: 2)",
+    "about 742 ± 158 (small sample: 2)",
+    "about 1642 ± 158 (small sample: 4)",
+  ]
+
+  groups = parts.only_second.totals_by(label => label)
+  expect groups.keys() == ["code", "logs"]
+  expect groups["code"].value() == 600.0 and groups["logs"].value().round() == 142.0
+}
+
+test "an answer stays as it was when its sketches change" {
+  var first = labeled([(1, 100, "mail"), (2, 20, "code")], capacity: 2)
+  var second = labeled([(1, 100, "mail")], capacity: 2)
+  earlier = [compare([first], [second]).only_first, freed_by_each([first, second])[0]]
+
+  second.add(2, 20, "code")
+  first.set_capacity(1)
+  for answer in earlier {
+    expect answer.is_exact() and "{answer.total()}" == "exactly 20"
+  }
+
+  parts = compare([first], [second])
+  later = [parts.only_first, parts.shared, parts.only_second, parts.whole]
+  for answer in later + freed_by_each([first, second]) { expect not answer.is_exact() }
+}
+
 test "an empty breakdown that's only an estimate can be told from a certain one" {
   var big = Sketch<Text>.new(1000), small = Sketch<Text>.new(1000)
   for hash in 0..1_000_000 { big.add(u64(hash), 1_000_000, "big") }

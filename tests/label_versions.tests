@@ -94,3 +94,28 @@ test "a label that was saved directly at a later version isn't upgraded when it'
   expect load<Days>(moved, format) == sketch
   expect load<Hours>(moved, format).items()[0].label == Hours { age: 14 * 24 }
 }
+
+// This upgrade reverses the order of labels.
+data Age is Json, Bytes { age: u8 }
+Age is Ordered
+
+data Year { year: Int }
+Year is Ordered
+
+Year is Json, Bytes {
+  version = 2
+  fn upgrade(take old: Age) -> Year { Year { year: 2000 - Int(old.age) } }
+}
+
+test "a tie that was settled before an upgrade stays so, until the item arrives again" {
+  var ages = Sketch<Age>.new(10)
+  ages.add(1, 100, Age { age: 2 })
+  ages.add(1, 100, Age { age: 5 })
+
+  format = each(Format.all)
+  var years = load<Year>(save(ages, format), format)
+  expect "{years.totals_by(label => label.year).into_list()}" == "[(1998, exactly 100)]"
+
+  years.add(1, 100, Year { year: 1995 })
+  expect "{years.totals_by(label => label.year).into_list()}" == "[(1995, exactly 100)]"
+}

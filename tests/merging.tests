@@ -1,5 +1,6 @@
 import random
 import uniqueweight { Item, MergeError, Sketch }
+import ./helpers { labeled }
 import ./model { Arrival, SmallCapacity, expected_items, items_of, sketch_of }
 
 test "an item that both streams have counts once, at the greater weight" {
@@ -87,5 +88,11 @@ test "another seed or a smaller capacity is refused, and changes nothing" {
   expect sketch == Sketch<u8>.new(5)
 }
 
-expect "{MergeError.different_seed}".contains("seeds")
+test "a sketch with another seed and a smaller capacity is refused for its seed" {
+  var sketch = labeled([(1, 100, "mail")], capacity: 5)
+  expect sketch.merge(labeled([(2, 20, "code")], capacity: 4, seed: 1)) fails :different_seed
+  expect "{sketch.total()}" == "exactly 100"
+}
+
+expect "{MergeError.different_seed}" == "can't merge sketches that have different seeds"
 expect "{MergeError.smaller_capacity}".contains("capacity")

@@ -44,9 +44,12 @@ fn without(file: Str, field: Str) -> Text {
   tree.json()
 }
 
+fn four_blocks() -> Sketch<Text> {
+  labeled([(1, 100, "mail"), (2, 200, "mail"), (3, 300, "code"), (4, 400, "code")], 3, seed: 7)
+}
+
 test "one checksum is enough" {
-  arrivals = [(u64(1), 100, "mail"), (2, 200, "mail"), (3, 300, "code"), (4, 400, "code")]
-  sketch = labeled(arrivals, capacity: 3, seed: 7)
+  sketch = four_blocks()
   expect "{sketch.total()}" == "about 900 ± 142 (small sample: 3)"
 
   file = json.encode(sketch)
@@ -58,6 +61,19 @@ test "one checksum is enough" {
 
   damaged = file.replace(`"capacity":3`, `"capacity":7`)
   expect read_strictly(damaged, :json) is none and read(damaged, :json) is none
+}
+
+test "a checksum of null is absent, and so is a copy that has the reserved value" {
+  sketch = four_blocks()
+  checksum = sketch.to_saved().checksum_copy
+  one = json.encode(sketch).replace("\"checksum\":{checksum}", `"checksum":null`)
+  expect one != json.encode(sketch)
+  expect read(one, :json) == sketch and read_strictly(one, :json) == sketch
+
+  bare = one.replace("\"checksum_copy\":{checksum}", `"checksum_copy":7957614678030448929`)
+  expect read(bare, :json) == sketch
+  expect json.decode<SavedSketch<Text>>(bare).load() == sketch
+  expect json.decode<SavedSketch<Text>>(bare).load_strict() fails :no_checksum
 }
 
 test "one checksum is enough inside the caller's record too" {
@@ -82,6 +98,16 @@ test "a refusal names its cause" {
   saved.capacity = 7
   expect saved.load_strict() fails :damaged
   expect saved.load() fails :damaged
+}
+
+test "strict reading names the missing checksum, even if the items are damaged too" {
+  saved = json.decode<SavedSketch<Text>>(
+    `{"capacity":3,"seed":0,"items":[`
+      + `{"hash":1,"weight":5,"label":"mail"},{"hash":1,"weight":6,"label":"mail"}]}`
+  )
+
+  expect saved.load() fails :damaged
+  expect saved.load_strict() fails :no_checksum
 }
 
 expect "{LoadError.damaged}" == "the saved sketch is damaged"
