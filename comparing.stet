@@ -27,7 +27,7 @@ pub data Comparison<Label: Copy + Owned> {
 // item that counts toward it, by hash.
 pub type Portion<Label: Copy + Owned> { pieces: Map<u64, Piece<Label>>, cutoff: Priority? }
 
-data Piece<Label> { excess: Excess, label: Label }
+data Piece<Label> { excess: Excess, label: Label } where excess.beyond < excess.weight
 
 // An item's heaviest arrival, a side that has it at that weight, and its greatest weight on any
 // other side.
@@ -146,16 +146,7 @@ pub fn Portion.total(self) -> Total {
 pub fn Portion.total_where(self, matches: fn(Label) -> Bool) -> Total {
   claim @is_total_where(result, matches)
 
-  var excesses = List<Excess>()
-  for at in 0..@pieces.size {
-    invariant excesses.sum(excess => excess.weight - excess.beyond)
-      == excess_where(@pieces.values()[..at], matches)
-
-    piece = @pieces.value_at(at)
-    if matches(piece.label) { excesses.push(piece.excess) }
-  }
-
-  total_of_excesses(excesses, @cutoff)
+  total_of(@pieces, @cutoff, piece => matches(piece.label), piece => piece.excess)
 }
 
 // A total for each group of labels that adds anything, in ascending order of group. Unless this is
@@ -169,19 +160,13 @@ pub fn Portion.totals_by<Label, Group: Key + Ordered + Copy + Owned>(
     every _, piece in @pieces { result.has(group_of(piece.label)) }
   }
 
-  var excesses = Map<Group, List<Excess>>()
-  for _, piece in @pieces {
-    invariant every hash, each in @pieces { _rest.has(hash) or excesses.has(group_of(each.label)) }
-
-    excesses.get_or_insert(group_of(piece.label), []).push(piece.excess)
-  }
-
-  var totals =
-    Map.of(excesses.keys().sorted(), group => (group, total_of_excesses(excesses[group], @cutoff)))
-
-  // An item that's sampled at two weights below the cutoff adds only to the standard error.
-  totals.retain((_, total) => total is not :estimated(Estimate { sample_size: 0, .. }))
-  totals
+  totals_of_groups(
+    @pieces,
+    @cutoff,
+    _ => true,
+    piece => piece.excess,
+    piece => group_of(piece.label),
+  )
 }
 
 fn Portion.add(edit self, item: Item<Label>, weight: Weight, beyond: Weight) {

@@ -1,4 +1,4 @@
-// Turns the items that a sketch kept into a total.
+// Turns a sample into a total. Sketches and the answers of comparisons are both totaled here.
 //
 // Given the cutoff, an item had a chance of min(1, weight / cutoff) of being kept. Dividing its
 // weight by that chance gives max(weight, cutoff), and the sum of those is an unbiased estimate.
@@ -35,17 +35,117 @@ pub Total is Shown {
   }
 }
 
-// What an item weighs beyond some lesser weight, such as the one that it has in another stream.
-// `beyond` is 0 if the item wasn't sampled at that weight.
-pub data Excess { weight: Weight, beyond: Weight } where beyond < weight
+// What an item counts for, which is its weight beyond some lesser one. In a comparison that may be
+// its sampled weight on the other side. In a sketch, `beyond` is always 0.
+pub data Excess { weight: Weight, beyond: Weight } where beyond == 0 or beyond < weight
 
-// All that an estimate needs to know of its items. These are integers, so the order of the items
+// The total of the items that count. With no cutoff, nothing was left out, so it's exact.
+pub fn total_of<Item: Copy>(
+  items: Map<u64, Item>,
+  cutoff: Priority?,
+  counts: fn(Item) -> Bool,
+  excess_of: fn(Item) -> Excess,
+) -> Total {
+  claim (result is :exact(_)) == (cutoff is none)
+  claim if result is :exact(total) { total == sum_where(items.values(), counts, excess_of) }
+  claim if result is :estimated(estimate) {
+    0 <= estimate.sample_size <= items.values().count(counts)
+  }
+
+  var sums = Sums {}
+  if cutoff is none {
+    for at in 0..items.size {
+      invariant sums.could_be_of(at)
+      invariant sums.heavy_weight == sum_where(items.values()[..at], counts, excess_of)
+
+      if counts(items.value_at(at)) { sums.add_heavy(excess_of(items.value_at(at))) }
+    }
+  } else {
+    // Scaling in the loop that picks the items would make a rare condition several times slower.
+    var excesses = List<Excess>()
+    excesses.reserve(items.size)
+    for at in 0..items.size {
+      invariant excesses.size == items.values()[..at].count(counts)
+
+      if counts(items.value_at(at)) { excesses.push(excess_of(items.value_at(at))) }
+    }
+
+    for at, excess in excesses {
+      invariant sums.could_be_of(at)
+
+      sums.add(excess, cutoff)
+    }
+  }
+
+  sums.total(cutoff)
+}
+
+// The same for each group that adds anything, in ascending order of group.
+pub fn totals_of_groups<Item: Copy, Group: Key + Ordered + Copy + Owned>(
+  items: Map<u64, Item>,
+  cutoff: Priority?,
+  counts: fn(Item) -> Bool,
+  excess_of: fn(Item) -> Excess,
+  group_of: fn(Item) -> Group,
+) -> Map<Group, Total> {
+  claim every _, total in result { (total is :exact(_)) == (cutoff is none) }
+  claim every group, _ in result {
+    any item in items.values() { group_of(item) == group }
+  }
+
+  claim if cutoff is none {
+    every item in items.values() { not counts(item) or result.has(group_of(item)) }
+  }
+
+  claim every group, total in result {
+    if total is :exact(weight) {
+      weight
+        == sum_where(items.values(), item => counts(item) and group_of(item) == group, excess_of)
+    }
+  }
+
+  var sums = Map<Group, Sums>()
+  for at in 0..items.size {
+    invariant every _, each in sums {
+      each.could_be_of(at) and (cutoff is not none or each.sample_size > 0)
+    }
+
+    invariant every group, _ in sums {
+      any item in items.values()[..at] { group_of(item) == group }
+    }
+
+    invariant every item in items.values()[..at] { not counts(item) or sums.has(group_of(item)) }
+
+    invariant if cutoff is none {
+      every group: Group {
+        (sums.get(group)?.heavy_weight else 0) == sum_where(
+          items.values()[..at],
+          item => counts(item) and group_of(item) == group,
+          excess_of,
+        )
+      }
+    }
+
+    item = items.value_at(at)
+    if counts(item) {
+      sums.get_or_insert(group_of(item), Sums {}).add(excess_of(item), cutoff)
+    }
+  }
+
+  // An item that's sampled at two weights below the cutoff adds only to the standard error.
+  sums.retain((_, each) => each.sample_size > 0)
+
+  // Sorting keeps the order of arrival from showing in the result.
+  Map.of(sums.keys().sorted(), group => (group, sums[group].total(cutoff)))
+}
+
+// All that a total needs to know of its items. These are integers, so the order of the items
 // can't affect the answer.
 data Sums {
   sample_size: Int = 0,
 
   // The estimate is `heavy_weight`, plus the cutoff for each light item, plus the cutoff's gap to
-  // the next whole weight for each excess that crosses it.
+  // the next whole weight for each excess that crosses it. With no cutoff, every item is heavy.
   heavy_weight: i128 = 0,
   light_count: Int = 0,
   crossing_count: Int = 0,
@@ -54,46 +154,42 @@ data Sums {
   light_weight: i128 = 0,
 }
 
-// This many items could have given these sums, so none of them overflows.
-spec fn Sums.could_be_of(self, count: Int) -> Bool {
-  0 <= @sample_size <= count
-    and 0 <= @light_count
-    and 0 <= @crossing_count
-    and @light_count + @crossing_count <= count
-    and 0 <= @heavy_weight <= count * Int.max_value()
-    and -count * Int.max_value() <= @light_weight <= count * Int.max_value()
-}
+// Adds max(weight, cutoff), less max(beyond, cutoff) unless `beyond` is 0. Each of those is
+// unbiased, so their difference is too, and it can't be negative. Without `inline`, a total takes
+// about twice as long.
+inline fn Sums.add(edit self, excess: Excess, cutoff: Priority?) {
+  lowest = cutoff else return @add_heavy(excess)
 
-fn Sums.add(edit self, weight: Weight, cutoff: Priority) {
-  @sample_size += 1
-  if cutoff.is_reached_by(weight) {
-    @heavy_weight += weight
-  } else {
-    // This adds cutoff * (cutoff - weight) to the variance.
-    @light_weight += weight
-    @light_count += 1
-  }
-}
-
-// Adds max(weight, cutoff) - max(beyond, cutoff). Each of those is unbiased, so their difference is
-// too, and it can't be negative.
-fn Sums.add_excess(edit self, excess: Excess, cutoff: Priority) {
   if excess.beyond == 0 {
-    @add(excess.weight, cutoff)
-  } else if cutoff.is_reached_by(excess.beyond) {
+    if lowest.is_reached_by(excess.weight) { return @add_heavy(excess) }
+
+    // This adds cutoff * (cutoff - weight) to the variance.
     @sample_size += 1
-    @heavy_weight += excess.weight - excess.beyond
-  } else if excess.weight >= cutoff.next_weight() {
+    @light_weight += excess.weight
+    @light_count += 1
+  } else if lowest.is_reached_by(excess.beyond) {
+    @add_heavy(excess)
+  } else if excess.weight >= lowest.next_weight() {
     // This adds cutoff * (cutoff - beyond) to the variance. Subtracting the cutoff as a float could
     // leave less than 0.
     @sample_size += 1
-    @heavy_weight += excess.weight - cutoff.next_weight()
+    @heavy_weight += excess.weight - lowest.next_weight()
     @light_weight += excess.beyond
     @crossing_count += 1
   } else {
     // The two cancel out, but add cutoff * (weight - beyond) to the variance.
     @light_weight -= excess.weight - excess.beyond
   }
+}
+
+// An item that was sure to be sampled needs no scaling, and adds nothing to the variance.
+fn Sums.add_heavy(edit self, excess: Excess) {
+  @sample_size += 1
+  @heavy_weight += excess.weight - excess.beyond
+}
+
+fn Sums.total(self, cutoff: Priority?) -> Total {
+  if cutoff is some(lowest) { :estimated(@estimate(lowest)) } else { :exact(@heavy_weight) }
 }
 
 fn Sums.estimate(self, cutoff: Priority) -> Estimate {
@@ -112,42 +208,20 @@ fn Sums.estimate(self, cutoff: Priority) -> Estimate {
   }
 }
 
-// Adds up the weights of kept items. With no cutoff, nothing was left out.
-pub fn total_of(weights: [Weight], cutoff: Priority?) -> Total {
-  claim (result is :exact(_)) == (cutoff is none)
-  claim if result is :exact(total) { total == weights.sum() }
-
-  if cutoff is some(priority) {
-    var sums = Sums {}
-    for weight in weights { sums.add(weight, priority) }
-
-    return :estimated(sums.estimate(priority))
-  }
-
-  var sum: i128 = 0
-  for weight in weights { sum += weight }
-  :exact(sum)
+pub spec fn sum_where<Item>(
+  items: [Item],
+  counts: fn(Item) -> Bool,
+  excess_of: fn(Item) -> Excess,
+) -> Int {
+  items.sum(item => if counts(item) { excess_of(item).weight - excess_of(item).beyond } else { 0 })
 }
 
-// The same, for just a part of each item's weight.
-pub fn total_of_excesses(excesses: [Excess], cutoff: Priority?) -> Total {
-  claim (result is :exact(_)) == (cutoff is none)
-  claim if result is :exact(total) {
-    total == excesses.sum(excess => excess.weight - excess.beyond)
-  }
-
-  claim if result is :estimated(estimate) { 0 <= estimate.sample_size <= excesses.size }
-
-  if cutoff is some(priority) {
-    var sums = Sums {}
-    for at, excess in excesses {
-      invariant sums.could_be_of(at)
-
-      sums.add_excess(excess, priority)
-    }
-
-    return :estimated(sums.estimate(priority))
-  }
-
-  total_of(excesses.map(excess => excess.weight - excess.beyond), none)
+// This many items could have given these sums, so none of them overflows.
+spec fn Sums.could_be_of(self, count: Int) -> Bool {
+  0 <= @sample_size <= count
+    and 0 <= @light_count
+    and 0 <= @crossing_count
+    and @light_count + @crossing_count <= count
+    and 0 <= @heavy_weight <= count * Int.max_value()
+    and -count * Int.max_value() <= @light_weight <= count * Int.max_value()
 }

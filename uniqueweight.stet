@@ -12,7 +12,7 @@ import bytes { Bytes }
 import crc
 import json { Json }
 import ./priority { Priority, is_below, noise_for, orders_a_heap }
-import ./totals { Excess, total_of, total_of_excesses }
+import ./totals { Excess, total_of, totals_of_groups }
 
 pub type Weight = priority.Weight
 pub type Total = totals.Total
@@ -288,15 +288,7 @@ pub fn Sketch.total_where(self, matches: fn(Label) -> Bool) -> Total {
   claim if result is :exact(total) { total == weight_where(@held.values(), matches) }
 
   cutoff = @cutoff()
-  var weights = List<Weight>()
-  for at in 0..@held.size {
-    invariant if cutoff is none { weights.sum() == weight_where(@held.values()[..at], matches) }
-
-    item = @held.value_at(at)
-    if item.hash != cutoff?.hash and matches(item.label) { weights.push(item.weight) }
-  }
-
-  total_of(weights, cutoff)
+  total_of(@held, cutoff, item => is_in_sample(item, cutoff) and matches(item.label), full_weight)
 }
 
 // A total for each group of labels, in ascending order of group. Unless the sketch is exact, a
@@ -321,31 +313,13 @@ pub fn Sketch.totals_by<Label, Group: Key + Ordered + Copy + Owned>(
   }
 
   cutoff = @cutoff()
-  var weights = Map<Group, List<Weight>>()
-  for at in 0..@held.size {
-    invariant every group, _ in weights {
-      any item in @held.values()[..at] { group_of(item.label) == group }
-    }
-
-    invariant if cutoff is none {
-      every item in @held.values()[..at] { weights.has(group_of(item.label)) }
-    }
-
-    invariant if cutoff is none {
-      every group: Group {
-        (if weights.has(group) { weights[group].sum() } else { 0 })
-          == weight_where(@held.values()[..at], label => group_of(label) == group)
-      }
-    }
-
-    item = @held.value_at(at)
-    if item.hash != cutoff?.hash {
-      weights.get_or_insert(group_of(item.label), []).push(item.weight)
-    }
-  }
-
-  // Sorting keeps the order of arrival from showing in the result.
-  Map.of(weights.keys().sorted(), group => (group, total_of(weights[group], cutoff)))
+  totals_of_groups(
+    @held,
+    cutoff,
+    item => is_in_sample(item, cutoff),
+    full_weight,
+    item => group_of(item.label),
+  )
 }
 
 // Returns the items that the sketch holds, in order of hash. There are at most capacity + 1.
@@ -364,6 +338,12 @@ pub fn Sketch.items(self) -> List<Item<Label>> {
 fn Sketch.cutoff(self) -> Priority? {
   if @is_exact() { none } else { try @queue.peek() }
 }
+
+// Every held item is in the sample but the one that sets the cutoff. That one is only held to say
+// what the others had to beat, and counting it too would make estimates too high on average.
+fn is_in_sample<Label>(item: Item<Label>, cutoff: Priority?) -> Bool { item.hash != cutoff?.hash }
+
+fn full_weight<Label>(item: Item<Label>) -> Excess { Excess { weight: item.weight, beyond: 0 } }
 
 // A tie can't go to the earlier arrival, or the result would depend on the order of merging.
 fn supersedes<Label: Ordered>(weight: Weight, label: Label, item: Item<Label>) -> Bool {
