@@ -1,5 +1,8 @@
 # Notes
 
+## Open questions
+- May a later release ask every program that saves a `Sketch` to confirm `Sketch:same` once? Until it may, `to_saved` and `load` have to forward to `stand_in` and `from_stand_in`, whose code can't be reshaped. saving.stet says why.
+
 ## Rules that must always hold
 1. An item counts once, at its greatest weight. Repeating it at a lower weight, or at the same weight and label, never changes the sketch.
 2. A sketch holds a fixed number of items, however long its stream is.

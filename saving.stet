@@ -46,13 +46,24 @@ pub fn SavedSketch.load<Label: Key + Ordered + Copy + Owned>(take self) -> Sketc
 }
 
 // The same, but refuses a file with no checksum, which damage could have turned into the exact
-// sketch of some other stream. Either one of the two is enough.
+// sketch of some other stream.
 pub fn SavedSketch.load_strict<Label: Key + Ordered + Copy + Owned>(take self) -> Sketch<Label>
     fails LoadError {
-  if @checksum is none and @checksum_copy == no_copy { fail :no_checksum }
+  if not @has_checksum() { fail :no_checksum }
   @load()
 }
 
+fn SavedSketch.has_checksum(self) -> Bool {
+  claim result == (@checksums().size > 0)
+
+  @checksum is not none or @checksum_copy != no_copy
+}
+
+// The calls above forward to these, and not the other way around, because an importer that saves a
+// Sketch records this code when it runs `stet accept`. That includes all that it calls, such as
+// `Sketch.add`. If any of it changes, even by moving lines into a helper, the importer won't build
+// until its author confirms `Sketch:same`. A new name only takes a plain `stet accept` before its
+// next release, and comments, claims and proofs aren't recorded.
 pub Sketch<Label> is StandIn {
   rejection =
     "must match its checksum, and have at most capacity + 1 different items that weigh anything"
@@ -66,8 +77,7 @@ pub Sketch<Label> is StandIn {
   fn from_stand_in(take saved: SavedSketch<Label>) -> Sketch<Label>? {
     spec given = old saved
     spec expected = checksum_of(given.capacity, given.seed, given.items)
-    spec is_intact = (given.checksum is none or given.checksum == expected)
-      and (given.checksum_copy == no_copy or given.checksum_copy == expected)
+    spec is_intact = every written in given.checksums() { written == expected }
 
     claim (result is not none) == (is_intact and could_be_held(given.items, given.capacity))
     claim if result is some(sketch) {
@@ -99,11 +109,14 @@ pub Sketch<Label> is StandIn {
 // Covers all that the overall total depends on. Labels are left out, since their type is the
 // caller's, and a new field in it would otherwise make every saved sketch look damaged.
 fn checksum_of<Label>(capacity: Capacity, seed: u64, items: [Item<Label>]) -> u64 {
-  var checksum = with_pair(0, u64(capacity), seed)
-  for item in items { checksum = with_pair(checksum, item.hash, u64(item.weight)) }
+  var checksum = extend_checksum(0, u64(capacity), seed)
+  for item in items {
+    checksum = extend_checksum(checksum, item.hash, u64(item.weight))
+  }
+
   checksum
 }
 
-fn with_pair(checksum: u64, first: u64, second: u64) -> u64 {
+fn extend_checksum(checksum: u64, first: u64, second: u64) -> u64 {
   crc.crc64(crc.crc64(checksum, first.le_bytes()), second.le_bytes())
 }

@@ -307,6 +307,13 @@ pub spec fn is_distinct_items_of<Label: Ordered>(
     }
 }
 
+// The checksums that a file has. Ordinary reading is proved to check just these, and strict reading
+// to need at least one.
+spec fn SavedSketch.checksums(self) -> [u64] {
+  (if @checksum is some(written) { [written] } else { [] })
+    + if @checksum_copy == no_copy { [] } else { [@checksum_copy] }
+}
+
 // A sketch of this capacity could hold all of these items at once.
 pub spec fn could_be_held<Label>(items: [Item<Label>], capacity: Capacity) -> Bool {
   items.size <= capacity + 1
