@@ -3,6 +3,8 @@
 // Given the cutoff, an item had a chance of min(1, weight / cutoff) of being kept. Dividing its
 // weight by that chance gives max(weight, cutoff), and the sum of those is an unbiased estimate.
 
+part proofs/totals
+
 import ./priority { Priority, Weight }
 
 // An exact total is an i128, since two weights can add up to more than an Int holds.
@@ -206,22 +208,4 @@ fn Sums.estimate(self, cutoff: Priority) -> Estimate {
     standard_error: variance.sqrt(),
     sample_size: @sample_size,
   }
-}
-
-pub spec fn sum_where<Item>(
-  items: [Item],
-  counts: fn(Item) -> Bool,
-  excess_of: fn(Item) -> Excess,
-) -> Int {
-  items.sum(item => if counts(item) { excess_of(item).weight - excess_of(item).beyond } else { 0 })
-}
-
-// This many items could have given these sums, so none of them overflows.
-spec fn Sums.could_be_of(self, count: Int) -> Bool {
-  0 <= @sample_size <= count
-    and 0 <= @light_count
-    and 0 <= @crossing_count
-    and @light_count + @crossing_count <= count
-    and 0 <= @heavy_weight <= count * Int.max_value()
-    and -count * Int.max_value() <= @light_weight <= count * Int.max_value()
 }

@@ -1,4 +1,4 @@
-// Lemmas for the claims in uniqueweight.stet.
+// Lemmas for the claims in uniqueweight.stet and saving.stet.
 
 part of uniqueweight
 
