@@ -68,7 +68,11 @@ pub fn compare<Label: Key + Ordered + Copy + Owned>(
       if _rest.has(hash) {
         parts.splits(hash, 0, 0)
       } else {
-        parts.splits(hash, weight_outside(leads, hash, 1), weight_outside(leads, hash, 0))
+        parts.splits(
+          hash,
+          sampled_weight_outside(leads, hash, 1),
+          sampled_weight_outside(leads, hash, 0),
+        )
       }
     }
 
@@ -101,12 +105,13 @@ pub fn freed_by_each<Label: Key + Ordered + Copy + Owned>(
   for side, sketch in sketches {
     invariant is_well_formed(leads, side)
     invariant every hash: u64 {
-      top_weight(leads, hash) == weight_on(sketches[..side], hash, cutoff)
+      top_sampled_weight(leads, hash) == sampled_weight_on(sketches[..side], hash, cutoff)
     }
 
     invariant every hash: u64 {
       every at in 0..side {
-        weight_outside(leads, hash, at) == weight_without(sketches[..side], at, hash, cutoff)
+        sampled_weight_outside(leads, hash, at)
+          == sampled_weight_without(sketches[..side], at, hash, cutoff)
       }
     }
 
@@ -120,8 +125,8 @@ pub fn freed_by_each<Label: Key + Ordered + Copy + Owned>(
       portion.cutoff == cutoff and every hash: u64 {
         portion.counts(
           hash,
-          if _rest.has(hash) { 0 } else { top_weight(leads, hash) },
-          weight_outside(leads, hash, at),
+          if _rest.has(hash) { 0 } else { top_sampled_weight(leads, hash) },
+          sampled_weight_outside(leads, hash, at),
         )
       }
     }

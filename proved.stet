@@ -5,9 +5,9 @@ import bytes { Bytes }
 import json { Json }
 import ./uniqueweight {
   Capacity, Item, Portion, SavedSketch, Sketch, Total, are_sketches_of, compare,
-  covered_side_has_no_pieces, exact_parts_are_true, have_one_seed, lists_items_of, weight_in_all,
-  exact_when_items_fit, freed_by_each, is_distinct_items_of, is_repeat_of, items_stand_for_stream,
-  sketch_is_unique, weight_where,
+  covered_side_has_no_pieces, exact_parts_are_true, have_one_seed, lists_items_of,
+  true_weight_in_all, exact_when_items_fit, freed_by_each, is_distinct_items_of, is_repeat_of,
+  items_stand_for_stream, sketch_is_unique, weight_where,
 }
 
 pub type Arrival = Item<Text>
@@ -223,7 +223,7 @@ spec fn can_compare(first: Side, second: Side) -> Bool {
     and have_one_seed(first.sketches + second.sketches)
 }
 
-spec fn Side.weight(self, hash: u64) -> Int { weight_in_all(@streams, hash) }
+spec fn Side.true_weight(self, hash: u64) -> Int { true_weight_in_all(@streams, hash) }
 
 // A comparison is called exact just when every sketch is, and then it gives the true answers.
 pub fn answers_of(first: Side, second: Side, hashes: [u64]) -> (Total, Total, Total, Total) {
@@ -234,10 +234,12 @@ pub fn answers_of(first: Side, second: Side, hashes: [u64]) -> (Total, Total, To
   claim succeeds
     and if are_exact {
       result is (:exact(only_first), :exact(shared), :exact(only_second), :exact(whole))
-        and only_first == hashes.sum(hash => max(0, first.weight(hash) - second.weight(hash)))
-        and shared == hashes.sum(hash => min(first.weight(hash), second.weight(hash)))
-        and only_second == hashes.sum(hash => max(0, second.weight(hash) - first.weight(hash)))
-        and whole == hashes.sum(hash => max(first.weight(hash), second.weight(hash)))
+        and only_first
+          == hashes.sum(hash => max(0, first.true_weight(hash) - second.true_weight(hash)))
+        and shared == hashes.sum(hash => min(first.true_weight(hash), second.true_weight(hash)))
+        and only_second
+          == hashes.sum(hash => max(0, second.true_weight(hash) - first.true_weight(hash)))
+        and whole == hashes.sum(hash => max(first.true_weight(hash), second.true_weight(hash)))
     } else {
       result is (:estimated(_), :estimated(_), :estimated(_), :estimated(_))
     }
@@ -255,7 +257,7 @@ pub fn answers_of(first: Side, second: Side, hashes: [u64]) -> (Total, Total, To
 // Nobody is told that a stream has data of its own when all of it is on the other side too.
 pub fn only_in_covered(first: Side, second: Side) -> Total {
   proved require can_compare(first, second)
-  proved require every hash: u64 { first.weight(hash) <= second.weight(hash) }
+  proved require every hash: u64 { first.true_weight(hash) <= second.true_weight(hash) }
   claim succeeds and match result {
     :exact(weight) => weight == 0
     :estimated(estimate) => estimate.sample_size == 0

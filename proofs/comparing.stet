@@ -8,12 +8,12 @@ spec fn is_well_formed<Label>(leads: Map<u64, Lead<Label>>, side_count: Int) -> 
   }
 }
 
-spec fn top_weight<Label>(leads: Map<u64, Lead<Label>>, hash: u64) -> Int {
+spec fn top_sampled_weight<Label>(leads: Map<u64, Lead<Label>>, hash: u64) -> Int {
   leads.get(hash)?.item.weight else 0
 }
 
-// The item's greatest weight on any side but this one.
-spec fn weight_outside<Label>(leads: Map<u64, Lead<Label>>, hash: u64, side: Int) -> Int {
+// The item's greatest sampled weight on any side but this one.
+spec fn sampled_weight_outside<Label>(leads: Map<u64, Lead<Label>>, hash: u64, side: Int) -> Int {
   lead = leads.get(hash) else return 0
   if lead.side == side { lead.runner_up } else { lead.item.weight }
 }
@@ -26,10 +26,11 @@ spec fn takes_in<Label>(
   side: Int,
   weight: Int,
 ) -> Bool {
-  top_weight(after, hash) == max(top_weight(before, hash), weight) and every other: Int {
-    weight_outside(after, hash, other)
-      == max(weight_outside(before, hash, other), if other == side { 0 } else { weight })
-  }
+  top_sampled_weight(after, hash) == max(top_sampled_weight(before, hash), weight)
+    and every other: Int {
+      sampled_weight_outside(after, hash, other)
+        == max(sampled_weight_outside(before, hash, other), if other == side { 0 } else { weight })
+    }
 }
 
 spec fn are_leads_of<Label: Key + Ordered + Copy + Owned>(
@@ -39,8 +40,8 @@ spec fn are_leads_of<Label: Key + Ordered + Copy + Owned>(
   cutoff: Priority?,
 ) -> Bool {
   is_well_formed(leads, if second.is_empty() { 1 } else { 2 }) and every hash: u64 {
-    weight_outside(leads, hash, 1) == weight_on(first, hash, cutoff)
-      and weight_outside(leads, hash, 0) == weight_on(second, hash, cutoff)
+    sampled_weight_outside(leads, hash, 1) == sampled_weight_on(first, hash, cutoff)
+      and sampled_weight_outside(leads, hash, 0) == sampled_weight_on(second, hash, cutoff)
   }
 }
 
@@ -70,12 +71,12 @@ proof fn side_has_true_weight<Label: Key + Ordered + Copy + Owned>(
   seed: u64,
   cutoff: Priority?,
 ) {
-  spec weight = weight_in_all(streams, hash)
+  spec weight = true_weight_in_all(streams, hash)
 
   require are_sketches_of(side, streams)
   require every sketch in side { sketch.seed == seed and not_above(sketch.cutoff(), cutoff) }
 
-  claim weight_on(side, hash, cutoff) == if_sampled(hash, weight, seed, cutoff)
+  claim sampled_weight_on(side, hash, cutoff) == if_sampled(hash, weight, seed, cutoff)
 
   if side.size > 0 {
     last = side.size - 1
@@ -85,8 +86,8 @@ proof fn side_has_true_weight<Label: Key + Ordered + Copy + Owned>(
     // If an item is sampled at one weight, it's sampled at any greater one.
     sampling_keeps_order(
       hash,
-      weight_in_all(streams[..last], hash),
-      weight_in(streams[last], hash),
+      true_weight_in_all(streams[..last], hash),
+      true_weight_in(streams[last], hash),
       seed,
       cutoff,
     )
@@ -99,7 +100,7 @@ proof fn sketch_has_true_weight<Label: Key + Ordered + Copy + Owned>(
   hash: u64,
   cutoff: Priority?,
 ) {
-  spec weight = weight_in(stream, hash)
+  spec weight = true_weight_in(stream, hash)
 
   require sketch.is_sketch_of(stream), not_above(sketch.cutoff(), cutoff)
 
@@ -132,7 +133,7 @@ pub proof fn covered_side_has_no_pieces<Label: Key + Ordered + Copy + Owned>(
   require parts.is_comparison_of(first, second), have_one_seed(first + second)
   require are_sketches_of(first, first_streams), are_sketches_of(second, second_streams)
   require every hash: u64 {
-    weight_in_all(first_streams, hash) <= weight_in_all(second_streams, hash)
+    true_weight_in_all(first_streams, hash) <= true_weight_in_all(second_streams, hash)
   }
 
   claim parts.only_first.pieces.size == 0
@@ -145,8 +146,8 @@ pub proof fn covered_side_has_no_pieces<Label: Key + Ordered + Copy + Owned>(
     side_has_true_weight(second, second_streams, hash, seed, cutoff)
     sampling_keeps_order(
       hash,
-      weight_in_all(first_streams, hash),
-      weight_in_all(second_streams, hash),
+      true_weight_in_all(first_streams, hash),
+      true_weight_in_all(second_streams, hash),
       seed,
       cutoff,
     )
@@ -160,7 +161,7 @@ proof fn exact_side_has_true_weights<Label: Key + Ordered + Copy + Owned>(
   hash: u64,
 ) {
   require are_sketches_of(side, streams), every sketch in side { sketch.is_exact() }
-  claim weight_on(side, hash, none) == weight_in_all(streams, hash)
+  claim sampled_weight_on(side, hash, none) == true_weight_in_all(streams, hash)
 
   if side.size > 0 {
     last = side.size - 1
@@ -221,20 +222,30 @@ pub proof fn exact_parts_are_true<Label: Key + Ordered + Copy + Owned>(
   require are_sketches_of(first, first_streams), are_sketches_of(second, second_streams)
   require lists_items_of(hashes, first_streams), lists_items_of(hashes, second_streams)
   claim excess_where(parts.only_first.pieces.values(), _ => true) == hashes.sum(
-    hash => max(0, weight_in_all(first_streams, hash) - weight_in_all(second_streams, hash))
+    hash => max(
+      0,
+      true_weight_in_all(first_streams, hash) - true_weight_in_all(second_streams, hash),
+    )
   )
   claim excess_where(parts.shared.pieces.values(), _ => true) == hashes.sum(
-    hash => min(weight_in_all(first_streams, hash), weight_in_all(second_streams, hash))
+    hash => min(true_weight_in_all(first_streams, hash), true_weight_in_all(second_streams, hash))
   )
   claim excess_where(parts.only_second.pieces.values(), _ => true) == hashes.sum(
-    hash => max(0, weight_in_all(second_streams, hash) - weight_in_all(first_streams, hash))
+    hash => max(
+      0,
+      true_weight_in_all(second_streams, hash) - true_weight_in_all(first_streams, hash),
+    )
   )
   claim excess_where(parts.whole.pieces.values(), _ => true) == hashes.sum(
-    hash => max(weight_in_all(first_streams, hash), weight_in_all(second_streams, hash))
+    hash => max(true_weight_in_all(first_streams, hash), true_weight_in_all(second_streams, hash))
   )
 
   prove every hash: u64 {
-    parts.splits(hash, weight_in_all(first_streams, hash), weight_in_all(second_streams, hash))
+    parts.splits(
+      hash,
+      true_weight_in_all(first_streams, hash),
+      true_weight_in_all(second_streams, hash),
+    )
   } by {
     exact_side_has_true_weights(first, first_streams, hash)
 
@@ -245,21 +256,27 @@ pub proof fn exact_parts_are_true<Label: Key + Ordered + Copy + Owned>(
   portion_adds_up(
     parts.only_first,
     hashes,
-    hash => max(0, weight_in_all(first_streams, hash) - weight_in_all(second_streams, hash)),
+    hash => max(
+      0,
+      true_weight_in_all(first_streams, hash) - true_weight_in_all(second_streams, hash),
+    ),
   )
   portion_adds_up(
     parts.shared,
     hashes,
-    hash => min(weight_in_all(first_streams, hash), weight_in_all(second_streams, hash)),
+    hash => min(true_weight_in_all(first_streams, hash), true_weight_in_all(second_streams, hash)),
   )
   portion_adds_up(
     parts.only_second,
     hashes,
-    hash => max(0, weight_in_all(second_streams, hash) - weight_in_all(first_streams, hash)),
+    hash => max(
+      0,
+      true_weight_in_all(second_streams, hash) - true_weight_in_all(first_streams, hash),
+    ),
   )
   portion_adds_up(
     parts.whole,
     hashes,
-    hash => max(weight_in_all(first_streams, hash), weight_in_all(second_streams, hash)),
+    hash => max(true_weight_in_all(first_streams, hash), true_weight_in_all(second_streams, hash)),
   )
 }

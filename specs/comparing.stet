@@ -1,4 +1,7 @@
 // The terms that the claims about comparisons are stated in.
+//
+// An item's true weight is its greatest in the streams themselves. Its sampled weight is the one
+// that their sketches hold, or 0 if it isn't in the comparison's sample.
 
 part of uniqueweight
 
@@ -17,21 +20,34 @@ pub spec fn are_sketches_of<Label: Key + Ordered + Copy + Owned>(
 // The list has no hash twice, and has that of every item that weighs anything.
 pub spec fn lists_items_of<Label>(hashes: [u64], streams: [List<Item<Label>>]) -> Bool {
   hashes.all_distinct(hash => hash)
-    and every hash: u64 { weight_in_all(streams, hash) == 0 or hashes.has(hash) }
+    and every hash: u64 { true_weight_in_all(streams, hash) == 0 or hashes.has(hash) }
 }
 
 // An item's greatest weight in any of these streams, or 0 if it's absent.
-pub spec fn weight_in_all<Label>(streams: [List<Item<Label>>], hash: u64) -> Weight {
+pub spec fn true_weight_in_all<Label>(streams: [List<Item<Label>>], hash: u64) -> Weight {
   last = streams.last() else return 0
-  max(weight_in_all(streams[..streams.size - 1], hash), weight_in(last, hash))
+  max(true_weight_in_all(streams[..streams.size - 1], hash), true_weight_in(last, hash))
 }
 
-pub spec fn weight_in<Label>(stream: [Item<Label>], hash: u64) -> Weight {
+pub spec fn true_weight_in<Label>(stream: [Item<Label>], hash: u64) -> Weight {
   claim every arrival in stream { arrival.hash != hash or arrival.weight <= result }
   claim result == 0 or any arrival in stream { arrival.hash == hash and arrival.weight == result }
 
   last = stream.last() else return 0
-  max(weight_in(stream[..stream.size - 1], hash), if last.hash == hash { last.weight } else { 0 })
+  max(
+    true_weight_in(stream[..stream.size - 1], hash),
+    if last.hash == hash { last.weight } else { 0 },
+  )
+}
+
+// These are the earlier names of those two. They're public, so an importer's claims may use them.
+
+pub spec fn weight_in_all<Label>(streams: [List<Item<Label>>], hash: u64) -> Weight {
+  true_weight_in_all(streams, hash)
+}
+
+pub spec fn weight_in<Label>(stream: [Item<Label>], hash: u64) -> Weight {
+  true_weight_in(stream, hash)
 }
 
 // Every item is split by its sampled weights on the two sides.
@@ -42,7 +58,7 @@ pub spec fn Comparison.is_comparison_of<Label: Key + Ordered + Copy + Owned>(
 ) -> Bool {
   cutoff = @whole.cutoff
   is_highest_cutoff(cutoff, first + second) and @has_cutoff(cutoff) and every hash: u64 {
-    @splits(hash, weight_on(first, hash, cutoff), weight_on(second, hash, cutoff))
+    @splits(hash, sampled_weight_on(first, hash, cutoff), sampled_weight_on(second, hash, cutoff))
   }
 }
 
@@ -56,7 +72,7 @@ pub spec fn Portion.is_freed_by<Label: Key + Ordered + Copy + Owned>(
     @counts(
       hash,
       sketches[at].sampled_weight(hash, @cutoff),
-      weight_without(sketches, at, hash, @cutoff),
+      sampled_weight_without(sketches, at, hash, @cutoff),
     )
   }
 }
@@ -120,7 +136,8 @@ spec fn Sketch.sampled_weight(self, hash: u64, cutoff: Priority?) -> Int {
   if is_sampled(Priority.of(hash, item.weight, @seed), cutoff) { item.weight } else { 0 }
 }
 
-spec fn weight_on<Label: Key + Ordered + Copy + Owned>(
+// The item's greatest sampled weight in any of these sketches.
+spec fn sampled_weight_on<Label: Key + Ordered + Copy + Owned>(
   side: [Sketch<Label>],
   hash: u64,
   cutoff: Priority?,
@@ -129,19 +146,22 @@ spec fn weight_on<Label: Key + Ordered + Copy + Owned>(
   claim result == 0 or any sketch in side { sketch.sampled_weight(hash, cutoff) == result }
 
   last = side.last() else return 0
-  max(weight_on(side[..side.size - 1], hash, cutoff), last.sampled_weight(hash, cutoff))
+  max(sampled_weight_on(side[..side.size - 1], hash, cutoff), last.sampled_weight(hash, cutoff))
 }
 
 // The item's greatest sampled weight in any sketch but the one at this position.
-spec fn weight_without<Label: Key + Ordered + Copy + Owned>(
+spec fn sampled_weight_without<Label: Key + Ordered + Copy + Owned>(
   sketches: [Sketch<Label>],
   at: Int,
   hash: u64,
   cutoff: Priority?,
 ) -> Int {
   if 0 <= at < sketches.size {
-    max(weight_on(sketches[..at], hash, cutoff), weight_on(sketches[at + 1..], hash, cutoff))
+    max(
+      sampled_weight_on(sketches[..at], hash, cutoff),
+      sampled_weight_on(sketches[at + 1..], hash, cutoff),
+    )
   } else {
-    weight_on(sketches, hash, cutoff)
+    sampled_weight_on(sketches, hash, cutoff)
   }
 }
