@@ -29,6 +29,11 @@ pub type Portion<Label: Copy + Owned> { pieces: Map<u64, Piece<Label>>, cutoff: 
 
 data Piece<Label> { excess: Excess, label: Label } where excess.beyond < excess.weight
 
+// `compare` has these two sides. In `freed_by_each`, each sketch is a side, numbered by its
+// position.
+const first_side = 0
+const second_side = 1
+
 // An item's heaviest arrival, a side that has it at that weight, and its greatest weight on any
 // other side.
 data Lead<Label> { item: Item<Label>, side: Int, runner_up: Weight }
@@ -42,22 +47,19 @@ pub fn compare<Label: Key + Ordered + Copy + Owned>(
   claim succeeds == have_one_seed(first + second)
   claim if succeeds { result.is_comparison_of(first, second) }
 
-  if (first.first()?.seed else second.first()?.seed) is some(seed) {
-    if not (all_have_seed(first, seed) and all_have_seed(second, seed)) { fail :different_seed }
-  }
-
+  check_seeds(first, second)
   cutoff = highest_cutoff(second, highest_cutoff(first, none))
   var leads = Map<u64, Lead<Label>>()
   for at, sketch in first {
-    invariant are_leads_of(leads, first[..at], [], cutoff)
+    invariant are_leads_of_sides(leads, first[..at], [], cutoff)
 
-    add_sample(edit leads, 0, sketch, cutoff)
+    add_sample(edit leads, first_side, sketch, cutoff)
   }
 
   for at, sketch in second {
-    invariant are_leads_of(leads, first, second[..at], cutoff)
+    invariant are_leads_of_sides(leads, first, second[..at], cutoff)
 
-    add_sample(edit leads, 1, sketch, cutoff)
+    add_sample(edit leads, second_side, sketch, cutoff)
   }
 
   empty = Portion<Label> { pieces: Map(), cutoff }
@@ -70,13 +72,13 @@ pub fn compare<Label: Key + Ordered + Copy + Owned>(
       } else {
         parts.splits(
           hash,
-          sampled_weight_outside(leads, hash, 1),
-          sampled_weight_outside(leads, hash, 0),
+          sampled_weight_on_first(leads, hash),
+          sampled_weight_on_second(leads, hash),
         )
       }
     }
 
-    edit only = if lead.side == 0 { parts.only_first } else { parts.only_second }
+    edit only = if lead.side == first_side { parts.only_first } else { parts.only_second }
     only.add(lead.item, lead.item.weight, beyond: lead.runner_up)
     parts.shared.add(lead.item, lead.runner_up, beyond: 0)
     parts.whole.add(lead.item, lead.item.weight, beyond: 0)
@@ -96,24 +98,11 @@ pub fn freed_by_each<Label: Key + Ordered + Copy + Owned>(
       and every at, portion in result { portion.is_freed_by(sketches, at) }
   }
 
-  if sketches.first() is some(one) and not all_have_seed(sketches, one.seed) {
-    fail :different_seed
-  }
-
+  check_seeds(sketches, [])
   cutoff = highest_cutoff(sketches, none)
   var leads = Map<u64, Lead<Label>>()
   for side, sketch in sketches {
-    invariant is_well_formed(leads, side)
-    invariant every hash: u64 {
-      top_sampled_weight(leads, hash) == sampled_weight_on(sketches[..side], hash, cutoff)
-    }
-
-    invariant every hash: u64 {
-      every at in 0..side {
-        sampled_weight_outside(leads, hash, at)
-          == sampled_weight_without(sketches[..side], at, hash, cutoff)
-      }
-    }
+    invariant are_leads_of_each(leads, sketches[..side], cutoff)
 
     add_sample(edit leads, side, sketch, cutoff)
   }
@@ -180,11 +169,15 @@ fn Portion.add(edit self, item: Item<Label>, weight: Weight, beyond: Weight) {
   }
 }
 
-fn all_have_seed<Label: Key + Ordered + Copy + Owned>(
-  sketches: [Sketch<Label>],
-  seed: u64,
-) -> Bool {
-  sketches.all(sketch => sketch.seed == seed)
+// Fails unless all these sketches have the same seed. Joining the lists would copy the sketches.
+fn check_seeds<Label: Key + Ordered + Copy + Owned>(first: [Sketch<Label>], second: [Sketch<Label>])
+    fails CompareError {
+  claim succeeds == have_one_seed(first + second)
+
+  seed = first.first()?.seed else second.first()?.seed else return
+  if first.any(sketch => sketch.seed != seed) or second.any(sketch => sketch.seed != seed) {
+    fail :different_seed
+  }
 }
 
 // An exact sketch has no cutoff, so it never thins the sample.

@@ -18,6 +18,16 @@ spec fn sampled_weight_outside<Label>(leads: Map<u64, Lead<Label>>, hash: u64, s
   if lead.side == side { lead.runner_up } else { lead.item.weight }
 }
 
+// With just two sides, an item's weight outside one of them is its weight on the other.
+
+spec fn sampled_weight_on_first<Label>(leads: Map<u64, Lead<Label>>, hash: u64) -> Int {
+  sampled_weight_outside(leads, hash, second_side)
+}
+
+spec fn sampled_weight_on_second<Label>(leads: Map<u64, Lead<Label>>, hash: u64) -> Int {
+  sampled_weight_outside(leads, hash, first_side)
+}
+
 // The leads have changed just by an arrival of this weight on this side.
 spec fn takes_in<Label>(
   before: Map<u64, Lead<Label>>,
@@ -33,16 +43,35 @@ spec fn takes_in<Label>(
     }
 }
 
-spec fn are_leads_of<Label: Key + Ordered + Copy + Owned>(
+// The leads of `compare`, once it has taken in these sketches.
+spec fn are_leads_of_sides<Label: Key + Ordered + Copy + Owned>(
   leads: Map<u64, Lead<Label>>,
   first: [Sketch<Label>],
   second: [Sketch<Label>],
   cutoff: Priority?,
 ) -> Bool {
   is_well_formed(leads, if second.is_empty() { 1 } else { 2 }) and every hash: u64 {
-    sampled_weight_outside(leads, hash, 1) == sampled_weight_on(first, hash, cutoff)
-      and sampled_weight_outside(leads, hash, 0) == sampled_weight_on(second, hash, cutoff)
+    sampled_weight_on_first(leads, hash) == sampled_weight_on(first, hash, cutoff)
+      and sampled_weight_on_second(leads, hash) == sampled_weight_on(second, hash, cutoff)
   }
+}
+
+// The leads of `freed_by_each`, once it has taken in these sketches.
+spec fn are_leads_of_each<Label: Key + Ordered + Copy + Owned>(
+  leads: Map<u64, Lead<Label>>,
+  sketches: [Sketch<Label>],
+  cutoff: Priority?,
+) -> Bool {
+  is_well_formed(leads, sketches.size)
+    and (every hash: u64 {
+      top_sampled_weight(leads, hash) == sampled_weight_on(sketches, hash, cutoff)
+    })
+    and every hash: u64 {
+      every at in 0..sketches.size {
+        sampled_weight_outside(leads, hash, at)
+          == sampled_weight_without(sketches, at, hash, cutoff)
+      }
+    }
 }
 
 // Above a cutoff that's at least its own, a sketch has missed nothing of its stream.
