@@ -1,9 +1,15 @@
 #!/bin/sh
 # A separate program saves a sketch as the README shows, and its later versions change the label's
 # type. Each has to give the right breakdown of the old file, or else not build.
+#
+# Each format has its own job, which sets $format to Json or Bytes for all the functions here.
 set -eu
 
 package=$PWD
+
+# The program's declarations come from this page, so that it's what is tested.
+guide=$package/README.md
+
 folder=$(mktemp -d)
 trap 'rm -rf "$folder"' EXIT
 
@@ -11,21 +17,48 @@ fail() { echo "$format: $*" >&2; exit 1; }
 
 # Starts a program that saves in just one format, so that the other can't be what stops a build.
 start() {
-  cd "$folder"
-  stet new "$module$1" tool empty > /dev/null
-  cd "$module$1"
+  mkdir -p "$folder/$format"
+  cd "$folder/$format"
+  stet new "$1" tool empty > /dev/null
+  cd "$1"
   stet add "$package" local/uniqueweight > /dev/null 2>&1
 }
 
-# Writes the program, given its label's declarations and the field that holds the age. It loads the
-# file in its argument or makes a new sketch, prints a breakdown, and prints the file that it saves.
+# Writes the program for $format. It loads the file in its argument or makes a new sketch, prints a
+# breakdown, and prints the file that it saves.
+#   $1  How it reads and saves: `record` for a Usage, `direct` for a Sketch by itself, or `moving` to
+#       read a Sketch and save a Usage.
+#   $2  The label's declarations.
+#   $3  The label's field that holds the age.
 write() {
+  local way="$1" label="$2" field="$3" module read_usage read_sketch declared reads writes
+
+  case $format in
+    Json)
+      module=json
+      read_usage='json.decode_saved<Usage>(file)'
+      read_sketch='json.decode<Sketch<Source>>(file)' ;;
+    Bytes)
+      module=bytes
+      read_usage='bytes.try_decode<Usage>(file) else panic("refused")'
+      read_sketch='bytes.try_decode<Sketch<Source>>(file) else panic("refused")' ;;
+  esac
+
+  declared=$(grep -A 1 '^data Usage ' "$guide")
+  reads="($read_usage).sketch.load_strict()"
+  writes='Usage { sketch: sketch.to_saved() }'
+  case $way in
+    record) ;;
+    moving) reads=$read_sketch ;;
+    direct) declared='' reads=$read_sketch writes=sketch ;;
+  esac
+
   sed "s/Json, Bytes/$format/" > src/main.stet <<END
 import codec
 import $module { $format }
 import local/uniqueweight { SavedSketch, Sketch }
 
-$1
+$label
 Source is Ordered
 
 $declared
@@ -36,10 +69,10 @@ fn main() {
     file = codec.from_hex(hex) else panic("it should be hex")
     sketch = $reads
   } else {
-    sketch.add(1, 100, Source { host: "oak", $2: 2 })
+    sketch.add(1, 100, Source { host: "oak", $field: 2 })
   }
 
-  for age, total in sketch.totals_by(source => source.$2) { Console.print("{age}: {total}") }
+  for age, total in sketch.totals_by(source => source.$field) { Console.print("{age}: {total}") }
   Console.print(codec.hex($module.encode($writes)))
 }
 END
@@ -69,10 +102,9 @@ expect_no_build() {
   grep -q old-bytes log || fail "the build stopped for another reason: $(cat log)"
 }
 
-# These come from the README, so that it's what is tested.
-record=$(grep -A 1 '^data Usage ' README.md)
-first=$(grep '^data Source .*u32' README.md)
-second=$(sed -n '/^data Source .*Int/,/^data SourceV1/p' README.md | grep -v 'is Ordered')
+# These are three versions of the label.
+first=$(grep '^data Source .*u32' "$guide")
+second=$(sed -n '/^data Source .*Int/,/^data SourceV1/p' "$guide" | grep -v 'is Ordered')
 
 third='data Source { host: Text, days: Int }
 Source is Json, Bytes {
@@ -82,39 +114,33 @@ Source is Json, Bytes {
 
 '$(echo "$second" | sed 's/Source /SourceV2 /g')
 
-save_in_record() {
-  declared=$record reads="($read_usage).sketch.load_strict()"
-  writes='Usage { sketch: sketch.to_saved() }'
-}
-
 try_changes() {
-  start _changes
-  save_in_record
-  write "$first" age
+  start changes
+  write record "$first" age
   accept
   expect_breakdown '2: exactly 100'
   first_file=$saved
 
-  write 'data Source { host: Text, weeks: u32 = 0 }' weeks
+  write record 'data Source { host: Text, weeks: u32 = 0 }' weeks
   expect_no_build 'a field was renamed'
-  write 'data Source { host: Text, age: u8 }' age
+  write record 'data Source { host: Text, age: u8 }' age
   expect_no_build 'a field was narrowed'
-  write 'data Source { host: Text, age: u32 } where age != 3' age
+  write record 'data Source { host: Text, age: u32 } where age != 3' age
   expect_no_build 'some labels were ruled out'
 
-  write 'data Source { host: Text, weeks: u32 = 0 }
+  write record 'data Source { host: Text, weeks: u32 = 0 }
 Source is Json, Bytes { weeks as "age" }' weeks
   expect_breakdown '2: exactly 100' "$first_file"
-  write 'data Source { host: Text, age: u32, disk: u8 = 0 }' age
+  write record 'data Source { host: Text, age: u32, disk: u8 = 0 }' age
   expect_breakdown '2: exactly 100' "$first_file"
 
-  write "$second" age
+  write record "$second" age
   accept
   expect_breakdown '14: exactly 100' "$first_file"
   expect_breakdown '14: exactly 100' "$saved"
   second_file=$saved
 
-  write "$third" days
+  write record "$third" days
   accept_in_bytes src/main.Source:same
   expect_breakdown '7: exactly 100' "$first_file"
   expect_breakdown '7: exactly 100' "$second_file"
@@ -123,25 +149,21 @@ Source is Json, Bytes { weeks as "age" }' weeks
 
 # This program began by saving a Sketch directly, and follows the README's steps to move its file.
 try_moving() {
-  start _moving
-  declared='' reads=$read_sketch writes=sketch
-  write "$first" age
+  start moving
+  write direct "$first" age
   accept
   expect_breakdown '2: exactly 100'
   direct_file=$saved
 
-  save_in_record
-  reads=$read_sketch
-  write "$first" age
+  write moving "$first" age
   accept
   expect_breakdown '2: exactly 100' "$direct_file"
   moved_file=$saved
 
-  save_in_record
-  write "$first" age
+  write record "$first" age
   accept_in_bytes from_deps/local_uniqueweight/uniqueweight.Sketch:lost
 
-  write "$second" age
+  write record "$second" age
   accept
   expect_breakdown '14: exactly 100' "$moved_file"
   expect_breakdown '14: exactly 100' "$saved"
@@ -149,15 +171,14 @@ try_moving() {
 }
 
 try_format() {
-  format=$1 module=$2 read_usage=$3 read_sketch=$4
+  format=$1
   try_changes
   try_moving
 }
 
-try_format Json json 'json.decode_saved<Usage>(file)' 'json.decode<Sketch<Source>>(file)' &
+try_format Json &
 json_job=$!
-try_format Bytes bytes 'bytes.try_decode<Usage>(file) else panic("refused")' \
-  'bytes.try_decode<Sketch<Source>>(file) else panic("refused")' &
+try_format Bytes &
 bytes_job=$!
 
 status=0
