@@ -110,7 +110,7 @@ If it offers `Sketch:same` after you've changed a label, your program still save
 ### Moving existing files over
 A `Sketch` can still be written and read by itself, but that file doesn't say which version its labels are. Move such files before you change the label:
 1. Add Usage, and run `stet accept`. Read each file as before, with `json.decode<Sketch<Source>>` or `bytes.try_decode<Sketch<Source>>`, and save it as a Usage. If the label has already changed, do this with the declaration that wrote the file. Don't wrap the old text by hand, since its labels would be taken for version 1.
-2. Keep that build for old backups, and delete the old way of reading from your program, which then refuses a file that wasn't moved. For bytes, `stet check` asks whether anything has to read a `Sketch`. Once every file has been moved, accept the word that ends in `Sketch:lost`.
+2. Keep that build for old backups, and delete the old way of reading from your program, which then refuses a file that wasn't moved. `stet check` may then ask whether anything has to read a `Sketch`. It does for bytes, and for JSON too if your label's own line says `is_saved`. Once every file has been moved, accept the word that ends in `Sketch:lost`.
 
 If your files already hold a `Sketch` inside a record that says `is_saved`, they needn't be moved. Just change that field to a `SavedSketch`.
 
@@ -190,7 +190,7 @@ The answers are exact just when every sketch is, even if their merge wouldn't be
 ## Accuracy and speed
 This is priority sampling. An item's priority is its weight divided by a fraction that comes from its hash and the seed. The sketch keeps the `capacity` highest, and one more as the cutoff, and counts each kept item as its weight divided by its chance of beating that cutoff.
 
-The overall total's standard error is at most 1 / √(capacity − 1) of it, whatever the weights: about 3% at a capacity of 1,000, and 1% at 10,000. At a capacity of 1 it has no bound. A condition that covers little of the weight is rougher, so look at its `standard_error` and `sample_size`. An estimate is a float, so it's rounded to about 16 digits, which its standard error doesn't count. Someone who knows the seed and chooses the hashes can skew an estimate.
+The overall total's standard error is at most 1 / √(capacity − 1) of it, whatever the weights: about 3% at a capacity of 1,000, and 1% at 10,000. At a capacity of 1 it has no bound. A condition that covers little of the weight is rougher, so look at its `standard_error` and `sample_size`. An estimate is a float, so it's rounded to about 16 digits, which its standard error doesn't count. Someone who knows the seed and chooses the hashes can skew an estimate, so choose a seed and keep it secret.
 
 **With a small sample, the standard error is rough too.** Any estimate that rests on fewer than 10 items prints that number, as in `about 0 ± 1974622 (small sample: 0)`. There 100 giant items had filled the sketch, and the light ones that were asked about truly weighed 9900000, five standard errors away.
 

@@ -83,7 +83,8 @@ accept() {
   stet accept src/main.stet "$@" > log 2>&1 || fail "it wasn't accepted: $(cat log)"
 }
 
-# Stet takes anything with a line for Bytes to be saved, so some questions only come up there.
+# Stet takes anything with a line for Bytes to be saved. So unless a label's own line says
+# `is_saved`, some questions only come up there.
 accept_in_bytes() {
   if [ "$format" = Bytes ]; then accept "$1"; else accept; fi
 }
@@ -147,6 +148,8 @@ Source is Json, Bytes { weeks as "age" }' weeks
   expect_breakdown '7: exactly 100' "$saved"
 }
 
+sketch_lost=from_deps/local_uniqueweight/uniqueweight.Sketch:lost
+
 # This program began by saving a Sketch directly, and follows the README's steps to move its file.
 try_moving() {
   start moving
@@ -161,7 +164,7 @@ try_moving() {
   moved_file=$saved
 
   write record "$first" age
-  accept_in_bytes from_deps/local_uniqueweight/uniqueweight.Sketch:lost
+  accept_in_bytes "$sketch_lost"
 
   write record "$second" age
   accept
@@ -170,10 +173,31 @@ try_moving() {
   if stet run src/main.stet -- "$direct_file" > log 2>&1; then fail 'an unmoved file was read'; fi
 }
 
+# A label whose own line says `is_saved` brings up the question about `Sketch:lost` in JSON too.
+try_moving_saved_label() {
+  local label="$first
+Source is Json, Bytes { is_saved = true }"
+
+  start saved_label
+  write direct "$label" age
+  accept
+  expect_breakdown '2: exactly 100'
+
+  write moving "$label" age
+  accept
+  expect_breakdown '2: exactly 100' "$saved"
+
+  write record "$label" age
+  expect_no_build 'it no longer reads a Sketch'
+  accept "$sketch_lost"
+  expect_breakdown '2: exactly 100' "$saved"
+}
+
 try_format() {
   format=$1
   try_changes
   try_moving
+  try_moving_saved_label
 }
 
 try_format Json &
