@@ -2,7 +2,7 @@ import system { FakeLog, FakeStdout }
 
 // The true totals are 3873 MB for each host, and 11070 MB for all of them: 235 MB of mail, 10560 MB
 // of photos and 275 MB of system files. Deleting any one host frees 3598 MB.
-test "the demo prints what the README shows" {
+test "the demo prints what docs/accuracy.md shows" {
   var stdout = FakeStdout.new()
   code = with Console = edit stdout, Log = FakeLog.new() { main() }
   expect code == 0

@@ -7,8 +7,9 @@ set -eu
 
 package=$PWD
 
-# The program's declarations come from this page, so that it's what is tested.
-guide=$package/README.md
+# The program's declarations come from these pages, so that they're what is tested.
+readme=$package/README.md
+guide=$package/docs/saving.md
 
 folder=$(mktemp -d)
 trap 'rm -rf "$folder"' EXIT
@@ -44,7 +45,7 @@ write() {
       read_sketch='bytes.try_decode<Sketch<Source>>(file) else panic("refused")' ;;
   esac
 
-  declared=$(grep -A 1 '^data Usage ' "$guide")
+  declared=$(grep -A 1 '^data Usage ' "$readme")
   reads="($read_usage).sketch.load_strict()"
   writes='Usage { sketch: sketch.to_saved() }'
   case $way in
@@ -104,7 +105,7 @@ expect_no_build() {
 }
 
 # These are three versions of the label.
-first=$(grep '^data Source .*u32' "$guide")
+first=$(grep '^data Source .*u32' "$readme")
 second=$(sed -n '/^data Source .*Int/,/^data SourceV1/p' "$guide" | grep -v 'is Ordered')
 
 third='data Source { host: Text, days: Int }
@@ -150,7 +151,7 @@ Source is Json, Bytes { weeks as "age" }' weeks
 
 sketch_lost=from_deps/local_uniqueweight/uniqueweight.Sketch:lost
 
-# This program began by saving a Sketch directly, and follows the README's steps to move its file.
+# This program began by saving a Sketch directly, and follows the guide's steps to move its file.
 try_moving() {
   start moving
   write direct "$first" age

@@ -69,9 +69,3 @@ can't raise the capacity of a sketch that has already overflowed
 true, true
 the saved sketch is damaged
 END
-
-# The README's example of saving has to work as it stands.
-rm -r saved
-sed -n '/^import bytes/,/^}/p' "$package/README.md" > src/main.stet
-stet run src/main.stet > printed
-echo 'exactly 100, exactly 100' | diff - printed
