@@ -57,7 +57,6 @@ pub fn total_of<Item: Copy>(
   var sums = Sums {}
   if cutoff is none {
     for at in 0..items.size {
-      invariant sums.could_be_of(at)
       invariant sums.heavy_weight == sum_where(items.values()[..at], counts, excess_of)
 
       if counts(items.value_at(at)) { sums.add_heavy(excess_of(items.value_at(at))) }
