@@ -66,6 +66,7 @@ fn expect_answers_of_model(first: [Stream], second: [Stream], seed: u64) {
   for answer in Answer.all {
     portion = answer.of(parts)
     expect portion.is_exact() == (left_out is none)
+    expect portion.total() == portion.total_where(_ => true)
     expect_breakdown_of_totals(portion)
     for query in queries {
       total = query.ask_portion(portion)

@@ -1,5 +1,6 @@
 import random
-import uniqueweight { Item, Sketch }
+import uniqueweight { Estimate, Item, Sketch }
+import ../test/blocks { sketch_of_mixed_blocks }
 import ./helpers { queries }
 import ./model { Arrival, SmallCapacity, distinct_items, expected_estimate, items_of, sketch_of }
 
@@ -69,6 +70,15 @@ test "totals agree with the model" (arrivals: List<Arrival>, capacity: SmallCapa
   expect_totals_of_model(items_of(arrivals), capacity, seed)
 }
 
+test "the overall total is that of a condition that every label meets, to the last bit" (
+  arrivals: List<Arrival>,
+  capacity: SmallCapacity,
+  seed: u64,
+) {
+  sketch = sketch_of(items_of(arrivals), capacity, seed)
+  expect sketch.total() == sketch.total_where(_ => true)
+}
+
 test "totals agree with the model on a long stream of light and heavy items" {
   var rng = random.new(5)
   stream = List.filled_by(5000, _ => Item {
@@ -106,4 +116,33 @@ test "a breakdown has each sampled group in order, with that group's total" (
     total = sketch.total_where(label => label % 2 == group)
     expect groups.get(group) == if total.value() > 0.0 { some(total) } else { none }
   }
+}
+
+test "the totals of 5,000 blocks stay as they are, to the last bit" {
+  sketch = sketch_of_mixed_blocks(5000, capacity: 1000)
+  (overall, mail, video) = (
+    sketch.total(),
+    sketch.total_where(label => label == "mail"),
+    sketch.total_where(label => label == "video"),
+  )
+
+  expect "{overall}" == "about 162040197 ± 4389896"
+  expect overall == :estimated(Estimate {
+    weight: 162040197.0270334,
+    standard_error: 4389895.615039064,
+    sample_size: 1000,
+  })
+
+  expect "{mail}" == "about 41482290 ± 2222416"
+  expect mail == :estimated(Estimate {
+    weight: 41482290.43892055,
+    standard_error: 2222416.412262722,
+    sample_size: 256,
+  })
+
+  expect "{video}" == "about 0 ± 162040 (small sample: 0)"
+  expect video
+    == :estimated(Estimate { weight: 0.0, standard_error: 162040.1970270334, sample_size: 0 })
+
+  expect "{sketch_of_mixed_blocks(5000, capacity: 5000).total()}" == "exactly 163733356"
 }
