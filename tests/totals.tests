@@ -1,4 +1,5 @@
 import random
+import sim
 import uniqueweight { Estimate, Item, Sketch }
 import ../test/blocks { sketch_of_mixed_blocks }
 import ./helpers { queries }
@@ -145,4 +146,10 @@ test "the totals of 5,000 blocks stay as they are, to the last bit" {
     == :estimated(Estimate { weight: 0.0, standard_error: 162040.1970270334, sample_size: 0 })
 
   expect "{sketch_of_mixed_blocks(5000, capacity: 5000).total()}" == "exactly 163733356"
+}
+
+// Copying the sample makes a total much slower, and unlike a time, it's the same in every run.
+test "the overall estimate of 5,000 blocks doesn't copy its sample" {
+  sketch = sketch_of_mixed_blocks(5000, capacity: 1000)
+  expect sim.bytes_allocated(() => { _ = sketch.total() }) == 0
 }
