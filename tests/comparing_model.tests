@@ -2,6 +2,7 @@
 // rules that must always hold.
 
 import random
+import sim
 import uniqueweight { Comparison, Estimate, Item, Portion, Sketch, Total, compare, freed_by_each }
 import ./helpers { answers, queries }
 import ./model { Arrival, SmallCapacity, distinct_items, draw, items_of, ranked, sketch_of }
@@ -161,6 +162,14 @@ test "no answer is negative, and the parts add up" (first: Side, second: Side, s
   values = answers(parts).map(total => total.value())
   expect values.all(value => value >= 0.0)
   expect (values[0] + values[1] + values[2] - values[3]).abs() <= values[3] * 1e-14
+}
+
+test "no answer's overall total takes any memory" (first: Side, second: Side, seed: u64) {
+  parts = compare(sketches_of(streams_of(first), seed), sketches_of(streams_of(second), seed))
+  for answer in Answer.all {
+    portion = answer.of(parts)
+    expect sim.bytes_allocated(() => { _ = portion.total() }) == 0
+  }
 }
 
 fn all_totals(portion: Portion<u8>) -> List<Total> {

@@ -153,3 +153,12 @@ test "the overall estimate of 5,000 blocks doesn't copy its sample" {
   sketch = sketch_of_mixed_blocks(5000, capacity: 1000)
   expect sim.bytes_allocated(() => { _ = sketch.total() }) == 0
 }
+
+test "no overall total takes any memory" (
+  arrivals: List<Arrival>,
+  capacity: SmallCapacity,
+  seed: u64,
+) {
+  sketch = sketch_of(items_of(arrivals), capacity, seed)
+  expect sim.bytes_allocated(() => { _ = sketch.total() }) == 0
+}
