@@ -133,7 +133,7 @@ pub fn Portion.is_exact(self) -> Bool { @cutoff is none }
 pub fn Portion.total(self) -> Total {
   claim @is_total_where(result, _ => true)
 
-  @total_where(_ => true)
+  total_of(@pieces, @cutoff, _ => true, piece => piece.excess, nearly_all_count: true)
 }
 
 // The same, for the items whose labels match.

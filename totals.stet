@@ -42,11 +42,13 @@ pub Total is Shown {
 pub data Excess { weight: Weight, beyond: Weight } where beyond == 0 or beyond < weight
 
 // The total of the items that count. With no cutoff, nothing was left out, so it's exact.
+// `nearly_all_count` only picks the faster way to an estimate, and never changes the answer.
 pub fn total_of<Item: Copy>(
   items: Map<u64, Item>,
   cutoff: Priority?,
   counts: fn(Item) -> Bool,
   excess_of: fn(Item) -> Excess,
+  nearly_all_count: Bool = false,
 ) -> Total {
   claim (result is :exact(_)) == (cutoff is none)
   claim if result is :exact(total) { total == sum_where(items.values(), counts, excess_of) }
@@ -61,8 +63,15 @@ pub fn total_of<Item: Copy>(
 
       if counts(items.value_at(at)) { sums.add_heavy(excess_of(items.value_at(at))) }
     }
+  } else if nearly_all_count {
+    for at in 0..items.size {
+      invariant sums.could_be_of(items.values()[..at].count(counts))
+
+      if counts(items.value_at(at)) { sums.add(excess_of(items.value_at(at)), cutoff) }
+    }
   } else {
-    // Scaling in the loop that picks the items would make a rare condition several times slower.
+    // A loop that only picks items needs no branch for a simple condition. Scaling in it too would
+    // take twice as long for one that's hard to predict.
     var excesses = List<Excess>()
     excesses.reserve(items.size)
     for at in 0..items.size {

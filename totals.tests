@@ -1,7 +1,9 @@
 fn total_of_list(excesses: [Excess], cutoff: Priority?) -> Total {
   var items = Map<u64, Excess>()
   for at, excess in excesses { items[u64(at)] = excess }
-  total_of(items, cutoff, _ => true, excess => excess)
+  total = total_of(items, cutoff, _ => true, excess => excess)
+  expect total_of(items, cutoff, _ => true, excess => excess, nearly_all_count: true) == total
+  total
 }
 
 test "an estimate and its standard error, worked out by hand" {

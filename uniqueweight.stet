@@ -178,7 +178,8 @@ pub fn Sketch.total(self) -> Total {
   claim (result is :exact(_)) == @is_exact()
   claim if result is :exact(total) { total == weight_where(@held.values(), _ => true) }
 
-  @total_where(_ => true)
+  cutoff = @cutoff()
+  total_of(@held, cutoff, item => is_in_sample(item, cutoff), full_weight, nearly_all_count: true)
 }
 
 // The combined weight of the distinct items whose labels match.
