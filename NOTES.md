@@ -1,7 +1,7 @@
 # Notes
 
 ## Open questions
-- May a later release ask every program that saves a `Sketch` to confirm `Sketch:same` once? Until it may, `to_saved` and `load` have to forward to `stand_in` and `from_stand_in`, whose code can't be reshaped. saving.stet says why.
+None.
 
 ## Rules that must always hold
 1. An item counts once, at its greatest weight. Repeating it at a lower weight, or at the same weight and label, never changes the sketch.
@@ -16,6 +16,7 @@
 10. Any sketch can be saved, and ordinary reading gives back an equal one, in that release and every later one. An item's priority stays the same in those too, or old sketches would no longer merge correctly.
 11. Strict reading accepts a file just when ordinary reading does and the file has a checksum, and gives the same sketch.
 12. Saved as the README shows, an old label is upgraded just once, however often it's saved and read again.
+13. A new release never asks a program that saves a `Sketch` to confirm `Sketch:same`. So the code that saves and reads one can't be reshaped. saving.stet says why.
 
 ## Other rules
 - A sketch with just one item more than its capacity can't be raised. It has dropped nothing yet, but it equals the sketch of a longer stream that has.

@@ -163,6 +163,7 @@ The proofs have these limits:
 ## What's only tested
 - Estimates, their standard errors and their sample sizes are compared with a plain model that sees the whole stream. Their bias and spread are measured over thousands of seeds.
 - Equal sketches give the same estimates, to the last bit.
+- The `total` of a sketch or a `Portion` allocates no memory. Its estimate is that of `total_where` for every label, to the last bit.
 - A printed estimate ends with its sample size just when that's below 10.
 - A refused change of capacity gives the error that names its cause, and raising one uses no memory up front.
 - A breakdown is in order, and its estimates agree with those of `total_where`.

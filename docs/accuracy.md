@@ -13,7 +13,7 @@ A comparison samples every stream as thinly as the most thinly sampled one, whic
 **An estimated answer's breakdown may miss groups that truly add something, or be empty.** That of the small stream above is mostly empty, though it may be the only copy of its data. So neither an estimate of 0 nor an empty breakdown shows that deleting a stream would lose nothing, unless the answer's `is_exact()` is true. Ask the answer, and not the stream's own sketch.
 
 ## Speed
-On 100 million arrivals, test/long_streams.stet took 10 to 30 ns for each at a capacity of 1,000, and 15 to 120 ns at 100,000, where a sketch takes about 15 MB. Raising a capacity is immediate, and lowering one costs a merge: about 0.5 s from a million items to half as many. A total looks at every item that's held. So does a comparison, once: `freed_by_each` took about 0.2 s for 365 sketches at a capacity of 10,000.
+On 100 million arrivals, test/long_streams.stet took 10 to 30 ns for each at a capacity of 1,000, and 15 to 120 ns at 100,000, where a sketch takes about 15 MB. Raising a capacity is immediate, and lowering one costs a merge: about 0.5 s from a million items to half as many. A total looks at every item that's held, and an estimate for a condition also lists those that match, so `total()` is faster than `total_where(_ => true)`. A comparison looks at every item once too: `freed_by_each` took about 0.2 s for 365 sketches at a capacity of 10,000.
 
 ## Demo
 demo/main.stet sketches a month of backups from three hosts, whose true total is 11070 MB. Deleting any one of them truly frees 3598 MB. In the package's folder, `stet build demo/main.stet -o tmp/demo && tmp/demo` prints:
